@@ -62,6 +62,29 @@ spec fn is_unwashed(log: [Event], thing: Thing, start: Int, end: Int) -> Bool {
   }
 }
 
+// No unbroken chain is ever missed. Either the last event is the chain's last touch, or the whole
+// chain was already there before it.
+pub proof fn every_trail_brings_sesame(log: [Event], trail: [Link], thing: Thing) {
+  claim if leads_to(log, trail, thing) { carries(log, thing) }
+
+  if not leads_to(log, trail, thing) or trail.is_empty() { return }
+  last = trail[trail.size - 1]
+  before = log[..log.size - 1]
+  in_order(log, trail, thing, trail.size - 1)
+  if last.event == before.size {
+    every_trail_brings_sesame(before, trail[..trail.size - 1], last.from)
+  } else {
+    every_trail_brings_sesame(before, trail, thing)
+  }
+}
+
+proof fn in_order(log: [Event], trail: [Link], thing: Thing, at: Int) {
+  require leads_to(log, trail, thing), 0 <= at < trail.size
+  claim every i in 0..at { trail[i].event < trail[at].event }
+
+  if at > 0 { in_order(log, trail, thing, at - 1) }
+}
+
 // At first there's sesame only in its jar.
 pub fn Traces.new() -> Traces {
   claim result.log.is_empty()

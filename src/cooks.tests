@@ -1,0 +1,65 @@
+import random
+
+type Shift { room: Room, cooks: List<Cook>, rng: Rng }
+
+fn Shift.new(roles: [Role], you: Tile, seed: Int) -> Shift {
+  var rng = random.new(seed)
+  cooks = roles.map(role => Cook.new(role, 3, edit rng))
+  people = roles.map(role => (role.person, role.start)) + [(Person.you, you)]
+  Shift { room: Room.new(people), cooks, rng }
+}
+
+fn Shift.run(edit self, ticks: Int) {
+  for _ in 0..ticks {
+    @room.tick()
+    for edit cook in @cooks { cook.act(edit @room, edit @rng) }
+  }
+}
+
+const at_door = Tile { x: 5, y: 7 }
+
+test "Ana takes sesame from the jar to a fridge, a towel and a board, and then washes" (seed: Int) {
+  var shift = Shift.new([:salads], at_door, seed)
+  while shift.cooks[0].goal.kind is not :sink { shift.run(1) }
+  dirty = Fixture.all.filter(fixture => shift.room.traces.trail(:fixture(fixture)) is not none)
+  expect dirty.map(fixture => fixture.kind.name).sorted() == ["board", "fridge", "sesame", "towel"]
+  while shift.cooks[0].goal.kind is :sink { shift.run(1) }
+  expect shift.room.traces.trail(:hands(:ana)) is none
+}
+
+test "the porter only washes" {
+  var shift = Shift.new([:porter], at_door, 1)
+  shift.run(600)
+  expect shift.room.traces.log.size >= 7
+  expect shift.room.traces.log.all(event => event.action is :wash(:fixture(_)))
+}
+
+test "nobody runs into you while you stand at a fixture" {
+  var shift = Shift.new(Role.all, Tile { x: each(2, 6, 10), y: 3 }, each(0..5))
+  shift.run(900)
+  expect not shift.room.traces.log.any(event => {
+    event.action is :touch(:hands(:you), _) | :touch(_, :hands(:you))
+  })
+}
+
+test "cooks do run into you in an aisle" {
+  var shift = Shift.new(Role.all, Tile { x: 4, y: 4 }, 0)
+  shift.run(900)
+  expect shift.room.traces.trail(:hands(:you)) is not none
+}
+
+test "with everyone at work at once, no cook gets stuck" {
+  var shift = Shift.new(Role.all, at_door, each(0..20))
+  for _ in 0..8 {
+    parts = shift.cooks.map(cook => cook.part)
+    var moved_on = Set<Int>()
+    for _ in 0..200 {
+      shift.run(1)
+      for i, cook in shift.cooks {
+        if cook.part != parts[i] { moved_on.add(i) }
+      }
+    }
+
+    expect moved_on.size == 4
+  }
+}

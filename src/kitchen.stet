@@ -1,0 +1,133 @@
+// One night's service: the player's order, the cooks around it, and the guest who is waiting.
+import random { Rng }
+import ./chef
+import ./cooks { Cook }
+import ./floor { Direction, Fixture, Kind, Tile }
+import ./nights { Night }
+import ./room { Room, ticks_per_second }
+import ./things { Person }
+import ./traces { Link, carries, leads_to }
+
+const at_the_door = Tile { x: 5, y: 7 }
+const air_drying_ticks = 50
+const notice_ticks = 25
+
+// Keys may be pressed a little early, but not so early that the player has forgotten them.
+const type_ahead_ticks = 3
+const max_waiting_commands = 3
+
+pub type Command = walk(Direction) | use | scrub
+pub type Outcome = served | rejected(List<Link>) | guest_left
+
+// Why a command did nothing.
+pub type Notice = nothing_here | not_next | wet_hands | no_sesame | cannot_scrub | unfinished
+
+pub type Kitchen {
+  pub readonly night: Night,
+  pub readonly room: Room,
+  pub readonly steps_done: Size = 0,
+  pub readonly remakes: Size = 0,
+  cooks: List<Cook>,
+  rng: Rng,
+  waiting_commands: List<Command> = [],
+  hands_dry_at: Size = 0,
+  last_notice: (Notice, Size)? = none,
+}
+
+pub fn Kitchen.new(night: Night, seed: i128) -> Kitchen {
+  var rng = random.new(seed)
+  cooks = night.staff().map(role => Cook.new(role, night.cook_step, edit rng))
+  people = night.staff().map(role => (role.person, role.start)) + [(Person.you, at_the_door)]
+  Kitchen { night, room: Room.new(people), cooks, rng }
+}
+
+pub fn Kitchen.next_step(self) -> Kind? { @night.recipe().get(@steps_done) }
+pub fn Kitchen.wet_ticks_left(self) -> Int { max(@hands_dry_at - @room.now(), 0) }
+pub fn Kitchen.ticks_left(self) -> Int { max(@night.patience * ticks_per_second - @room.now(), 0) }
+
+pub fn Kitchen.notice(self) -> Notice? {
+  (notice, time) = try @last_notice
+  if @room.now() < time + notice_ticks { notice } else { none }
+}
+
+// The command is carried out on a later tick. A key that's held down counts only once in the
+// queue, so the player stops when it's let go.
+pub fn Kitchen.press(edit self, command: Command) {
+  if @room.bodies[:you].job is some(job) and job.end > @room.now() + type_ahead_ticks { return }
+  if @waiting_commands.size < max_waiting_commands and @waiting_commands.last() != command {
+    @waiting_commands.push(command)
+  }
+}
+
+pub fn Kitchen.tick(edit self) -> Outcome? {
+  claim if result is some(:served) { not carries(@room.traces.log, :plate) }
+  claim if result is some(:rejected(trail)) {
+    carries(@room.traces.log, :plate) and leads_to(@room.traces.log, trail, :plate)
+  }
+
+  if @ticks_left() == 0 { return :guest_left }
+  @room.tick()
+  for edit cook in @cooks { cook.act(edit @room, edit @rng) }
+  @move_player()
+}
+
+// Starts the order again on a washed plate. Every other trace stays where it is.
+pub fn Kitchen.remake(edit self) {
+  @room.wash_plate()
+  @waiting_commands.clear()
+  @steps_done = 0
+  @remakes += 1
+}
+
+fn Kitchen.move_player(edit self) -> Outcome? {
+  if @room.finish_job(:you) is some(chore) {
+    match chore {
+      :cook => @steps_done += 1
+      :wash_hands => @hands_dry_at = @room.now() + air_drying_ticks
+      :dry_hands => @hands_dry_at = @room.now()
+      :handle | :scrub => {}
+    }
+
+    return none
+  }
+
+  if not @room.is_free(:you) or @waiting_commands.is_empty() { return none }
+  match (@waiting_commands.remove(0), @room.bodies[:you].tile.fixture()) {
+    (:walk(direction), _) => @room.walk(:you, direction, 1)
+    (:use | :scrub, none) => @refuse(:nothing_here)
+    (:use, some(:door)) => return @present_plate()
+    (:use, some(fixture)) => @use(fixture)
+    (:scrub, some(fixture)) => @scrub(fixture)
+  }
+
+  none
+}
+
+fn Kitchen.use(edit self, fixture: Fixture) {
+  match fixture.kind {
+    :sink => @room.start_job(:you, :wash_hands)
+    :towel => @room.start_job(:you, :dry_hands)
+    :sesame => @refuse(:no_sesame)
+    kind if @next_step() != kind => @refuse(:not_next)
+    _ if @wet_ticks_left() > 0 => @refuse(:wet_hands)
+    else => @room.start_job(:you, :cook)
+  }
+}
+
+fn Kitchen.scrub(edit self, fixture: Fixture) {
+  if fixture.kind is :sesame | :sink | :door { return @refuse(:cannot_scrub) }
+  @room.start_job(:you, :scrub)
+}
+
+fn Kitchen.present_plate(edit self) -> Outcome? {
+  match chef.inspect(@room.traces, is_cooked: @next_step() is none) {
+    :served => :served
+    :rejected(trail) => :rejected(trail)
+    :unfinished => {
+      @refuse(:unfinished)
+      none
+    }
+  }
+}
+
+fn Kitchen.refuse(edit self, notice: Notice) { @last_notice = (notice, @room.now()) }

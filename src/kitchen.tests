@@ -1,0 +1,96 @@
+import ./play { perform, perform_at, wait }
+
+// Monday's salad, with the kitchen to yourself.
+fn alone() -> Kitchen {
+  Kitchen { ..Kitchen.new(:monday, 0), cooks: [], room: Room.new([(:you, at_the_door)]) }
+}
+
+fn Kitchen.use_each(edit self, fixtures: [Fixture]) {
+  for fixture in fixtures { expect perform_at(edit self, fixture, :use) is none }
+}
+
+test "a dish that's cooked in order is served" {
+  var kitchen = alone()
+  kitchen.use_each([each(Kind.fridge.fixtures()), each(Kind.board.fixtures()), :tongs])
+  expect perform_at(edit kitchen, :door, :use) == :served
+}
+
+test "a clean plate that isn't finished is handed back as it is" {
+  var kitchen = alone()
+  kitchen.use_each([:top_fridge, :door])
+  expect kitchen.notice() == :unfinished and kitchen.steps_done == 1 and kitchen.remakes == 0
+}
+
+test "a command that can't be done says why, and touches nothing" {
+  (fixture, command, notice) = each(
+    (Fixture.top_board, Command.use, Notice.not_next),
+    (:jar, :use, :no_sesame),
+    (:jar, :scrub, :cannot_scrub),
+    (:door, :scrub, :cannot_scrub),
+    (:top_sink, :scrub, :cannot_scrub),
+  )
+  var kitchen = alone()
+  expect perform_at(edit kitchen, fixture, command) is none
+  expect kitchen.notice() == notice and kitchen.room.traces.log.is_empty()
+  wait(edit kitchen, 25)
+  expect kitchen.notice() is none
+}
+
+test "wet hands can't cook until they've dried in the air" {
+  var kitchen = alone()
+  kitchen.use_each([:bottom_sink, :top_fridge])
+  expect kitchen.notice() == :wet_hands and kitchen.steps_done == 0
+  wait(edit kitchen, kitchen.wet_ticks_left())
+  kitchen.use_each([:top_fridge])
+  expect kitchen.steps_done == 1
+}
+
+test "a towel dries them at once" {
+  var kitchen = alone()
+  kitchen.use_each([:bottom_sink, :bottom_towel])
+  expect kitchen.wet_ticks_left() == 0
+}
+
+test "a held key takes one step, and quick different keys all count" {
+  var kitchen = alone()
+  for command in [Command.walk(:up), :walk(:up), :walk(:up), :walk(:left)] {
+    kitchen.press(command)
+  }
+
+  wait(edit kitchen, 10)
+  expect kitchen.room.bodies[:you].tile == Tile { x: 4, y: 6 }
+}
+
+test "a key that's pressed during a job counts only near its end" {
+  (ticks, y) = each((37, 7), (38, 6))
+  var kitchen = alone()
+  for _ in 0..2 { _ = perform(edit kitchen, :walk(:right)) }
+  kitchen.press(:scrub)
+  wait(edit kitchen, ticks)
+  kitchen.press(:walk(:up))
+  wait(edit kitchen, 10)
+  expect kitchen.room.bodies[:you].tile.y == y
+}
+
+test "the guest leaves when their patience runs out" {
+  var kitchen = alone()
+  wait(edit kitchen, Night.monday.patience * 10)
+  expect kitchen.tick() == :guest_left
+}
+
+test "a spoiled order is remade on a clean plate, in the same dirty kitchen" {
+  var kitchen = Kitchen.new(:monday, 0)
+  wait(edit kitchen, 100)
+  fridge = Kind.fridge.fixtures()
+      .first_where(fixture => { kitchen.room.traces.trail(:fixture(fixture)) is not none })
+    else panic("Ana has been to a fridge")
+  kitchen.use_each([fridge])
+  expect perform_at(edit kitchen, :door, :use) is some(:rejected(_))
+
+  ticks_left = kitchen.ticks_left()
+  kitchen.remake()
+  expect kitchen.steps_done == 0 and kitchen.remakes == 1 and kitchen.ticks_left() == ticks_left
+  expect kitchen.room.traces.trail(:plate) is none
+  expect kitchen.room.traces.trail(:hands(:you)) is not none
+  expect kitchen.room.traces.trail(:fixture(fridge)) is not none
+}

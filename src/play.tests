@@ -1,0 +1,29 @@
+// Helpers that play the game through its commands, as a person would.
+import ./floor { Fixture, step_toward }
+import ./kitchen { Command, Kitchen, Outcome }
+
+// Gives one command, and runs the kitchen until it's been carried out. A person taps about five
+// keys a second, so this takes at least two ticks.
+pub fn perform(edit kitchen: Kitchen, command: Command) -> Outcome? {
+  kitchen.press(command)
+  var ticks = 0
+  while ticks < 2 or not kitchen.room.is_free(:you) {
+    if kitchen.tick() is some(outcome) { return outcome }
+    ticks += 1
+  }
+
+  none
+}
+
+// Walks straight to a fixture, and gives the command there.
+pub fn perform_at(edit kitchen: Kitchen, goal: Fixture, command: Command) -> Outcome? {
+  while step_toward(kitchen.room.bodies[:you].tile, goal) is some(direction) {
+    if perform(edit kitchen, :walk(direction)) is some(outcome) { return outcome }
+  }
+
+  perform(edit kitchen, command)
+}
+
+pub fn wait(edit kitchen: Kitchen, ticks: Int) {
+  for _ in 0..ticks { expect kitchen.tick() is none }
+}

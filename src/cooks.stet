@@ -9,7 +9,7 @@ const chance_of_straying = 0.2
 
 // Ben and Gus never go near the jar, so what they carry is always secondhand.
 pub table Role | person: Person | start: Tile          | routine: [Kind] {
-  salads       | :ana           | Tile { x: 6, y: 2 }  | [:sesame, :fridge, :towel, :board, :sink]
+  salads       | :ana           | Tile { x: 6, y: 2 }  | [:sesame, :board, :fridge, :towel, :sink]
   sauces       | :ben           | Tile { x: 11, y: 2 } | [:pan, :fridge, :ladle, :oven, :sink, :towel]
   noodles      | :kit           | Tile { x: 9, y: 6 }  | [:sesame, :pan, :tongs, :sink, :towel, :board]
   porter       | :gus           | Tile { x: 1, y: 2 }  | [:board, :towel, :pan, :fridge, :tongs, :oven, :ladle]
@@ -29,7 +29,9 @@ pub fn Cook.act(edit self, edit room: Room, edit rng: Rng) {
   if room.finish_job(person) is not none { return @choose_next_goal(edit rng) }
   if not room.is_free(person) { return }
 
+  // The allergy order comes first, or a tool could be dirtied across the island while it's in use.
   tile = room.bodies[person].tile
+  if tile.is_at(@goal) and room.bodies[:you].tile.is_at(@goal) { return }
   direction = step_toward(tile, @goal) else return room.start_job(person, @chore())
 
   // Cooks barge through the aisles, but they queue for a fixture.

@@ -18,7 +18,7 @@ fn Shift.run(edit self, ticks: Int) {
 
 const at_door = Tile { x: 5, y: 7 }
 
-test "Ana takes sesame from the jar to a fridge, a towel and a board, and then washes" (seed: Int) {
+test "Ana takes sesame from the jar to a board, a fridge and a towel, and then washes" (seed: Int) {
   var shift = Shift.new([:salads], at_door, seed)
   while shift.cooks[0].goal.kind is not :sink { shift.run(1) }
   dirty = Fixture.all.filter(fixture => shift.room.traces.trail(:fixture(fixture)) is not none)
@@ -40,6 +40,18 @@ test "nobody runs into you while you stand at a fixture" {
   expect not shift.room.traces.log.any(event => {
     event.action is :touch(:hands(:you), _) | :touch(_, :hands(:you))
   })
+}
+
+test "a cook leaves a fixture alone while you're at its other side" {
+  var shift = Shift.new([:salads], Tile { x: 6, y: 6 }, 0)
+  shift.run(1)
+  expect shift.room.bodies[:ana].tile.is_at(:jar)
+  shift.room.walk(:you, :up, 1)
+  shift.run(100)
+  expect shift.room.traces.log.is_empty()
+  shift.room.walk(:you, :down, 1)
+  shift.run(1)
+  expect shift.room.traces.trail(:hands(:ana)) is not none
 }
 
 test "cooks do run into you in an aisle" {

@@ -12,6 +12,9 @@ const at_the_door = Tile { x: 5, y: 7 }
 const air_drying_ticks = 50
 const notice_ticks = 25
 
+// The cooks get this much of a start, or the player could simply outrun the sesame.
+pub const order_time = 10 * ticks_per_second
+
 // Keys may be pressed a little early, but not so early that the player has forgotten them.
 const type_ahead_ticks = 3
 const max_waiting_commands = 3
@@ -20,7 +23,14 @@ pub type Command = walk(Direction) | use | scrub
 pub type Outcome = served | rejected(List<Link>) | guest_left
 
 // Why a command did nothing.
-pub type Notice = nothing_here | not_next | wet_hands | no_sesame | cannot_scrub | unfinished
+pub type Notice =
+  | nothing_here
+  | too_early
+  | not_next
+  | wet_hands
+  | no_sesame
+  | cannot_scrub
+  | unfinished
 
 pub type Kitchen {
   pub readonly night: Night,
@@ -43,7 +53,10 @@ pub fn Kitchen.new(night: Night, seed: i128) -> Kitchen {
 
 pub fn Kitchen.next_step(self) -> Kind? { @night.recipe().get(@steps_done) }
 pub fn Kitchen.wet_ticks_left(self) -> Int { max(@hands_dry_at - @room.now(), 0) }
-pub fn Kitchen.ticks_left(self) -> Int { max(@night.patience * ticks_per_second - @room.now(), 0) }
+pub fn Kitchen.ticks_until_order(self) -> Int { max(order_time - @room.now(), 0) }
+pub fn Kitchen.ticks_waited(self) -> Int { max(@room.now() - order_time, 0) }
+pub fn Kitchen.seconds_waited(self) -> Int { @ticks_waited().ceil_div(ticks_per_second) }
+pub fn Kitchen.ticks_left(self) -> Int { @night.patience * ticks_per_second - @ticks_waited() }
 
 pub fn Kitchen.notice(self) -> Notice? {
   (notice, time) = try @last_notice
@@ -108,6 +121,7 @@ fn Kitchen.use(edit self, fixture: Fixture) {
     :sink => @room.start_job(:you, :wash_hands)
     :towel => @room.start_job(:you, :dry_hands)
     :sesame => @refuse(:no_sesame)
+    _ if @ticks_until_order() > 0 => @refuse(:too_early)
     kind if @next_step() != kind => @refuse(:not_next)
     _ if @wet_ticks_left() > 0 => @refuse(:wet_hands)
     else => @room.start_job(:you, :cook)

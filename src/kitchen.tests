@@ -1,8 +1,15 @@
 import ./play { perform, perform_at, wait }
 
-// Monday's salad, with the kitchen to yourself.
+// Monday's salad, which has just been ordered, with the kitchen to yourself.
 fn alone() -> Kitchen {
-  Kitchen { ..Kitchen.new(:monday, 0), cooks: [], room: Room.new([(:you, at_the_door)]) }
+  var kitchen = Kitchen {
+    ..Kitchen.new(:monday, 0),
+    cooks: [],
+    room: Room.new([(:you, at_the_door)]),
+  }
+
+  wait(edit kitchen, order_time)
+  kitchen
 }
 
 fn Kitchen.use_each(edit self, fixtures: [Fixture]) {
@@ -13,6 +20,12 @@ test "a dish that's cooked in order is served" {
   var kitchen = alone()
   kitchen.use_each([each(Kind.fridge.fixtures()), each(Kind.board.fixtures()), :tongs])
   expect perform_at(edit kitchen, :door, :use) == :served
+}
+
+test "nothing can be cooked before the order comes in, and the guest isn't waiting yet" {
+  var kitchen = Kitchen.new(:monday, 0)
+  kitchen.use_each([:bottom_fridge])
+  expect kitchen.notice() == :too_early and kitchen.steps_done == 0 and kitchen.ticks_waited() == 0
 }
 
 test "a clean plate that isn't finished is handed back as it is" {
@@ -80,7 +93,7 @@ test "the guest leaves when their patience runs out" {
 
 test "a spoiled order is remade on a clean plate, in the same dirty kitchen" {
   var kitchen = Kitchen.new(:monday, 0)
-  wait(edit kitchen, 100)
+  wait(edit kitchen, 150)
   fridge = Kind.fridge.fixtures()
       .first_where(fixture => { kitchen.room.traces.trail(:fixture(fixture)) is not none })
     else panic("Ana has been to a fridge")

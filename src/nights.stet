@@ -2,14 +2,17 @@
 import ./cooks { Role }
 import ./floor { Kind }
 
-// `cook_step` is the ticks that a cook takes to cross a tile. `patience` is the seconds that the
-// guest will wait.
-pub table Night | title: Str  | dish: Str          | cook_step: Size | patience: Size {
-  monday        | "Monday"    | "Garden salad"     | 4               | 90
-  tuesday       | "Tuesday"   | "Tomato soup"      | 4               | 90
-  wednesday     | "Wednesday" | "Baked salmon"     | 3               | 90
-  thursday      | "Thursday"  | "Ginger noodles"   | 3               | 90
-  friday        | "Friday"    | "Birthday banquet" | 2               | 90
+pub const max_stars = 3
+pub const grace_seconds = 10
+
+// `cook_step` is the ticks that a cook takes to cross a tile. `par` is the seconds in which a dish
+// earns every star, and `patience` is the seconds that the guest will wait.
+pub table Night | title: Str  | dish: Str          | cook_step: Size | par: Size | patience: Size {
+  monday        | "Monday"    | "Garden salad"     | 4               | 15        | 60
+  tuesday       | "Tuesday"   | "Tomato soup"      | 4               | 20        | 60
+  wednesday     | "Wednesday" | "Baked salmon"     | 4               | 26        | 70
+  thursday      | "Thursday"  | "Ginger noodles"   | 3               | 34        | 80
+  friday        | "Friday"    | "Birthday banquet" | 3               | 44        | 90
 }
 
 pub table Night.recipe(self) -> [Kind] {
@@ -25,4 +28,9 @@ pub table Night.staff(self) -> [Role] {
   :tuesday             => [:salads, :sauces]
   :wednesday           => [:salads, :sauces, :noodles]
   :thursday or :friday => [:salads, :sauces, :noodles, :porter]
+}
+
+// The stars for a dish that's served after this long. The guest's wait is in whole seconds.
+pub fn Night.stars(self, seconds: Int) -> Int {
+  if seconds <= @par { max_stars } else if seconds <= @par + grace_seconds { 2 } else { 1 }
 }

@@ -1,0 +1,44 @@
+fn Scene.of(people: [(Person, Tile)], glows: [(Thing, Glow)] = []) -> Scene {
+  bodies = Map.of(people, ((person, tile)) => (person, Body { tile }))
+  Scene { time: 0, bodies, glows: Map.of_pairs(glows) }
+}
+
+test "the kitchen, with a trace on Ana's hands and the top board, and suds on the ladle" {
+  scene = Scene.of(
+    [(:you, Tile { x: 5, y: 7 }), (:ana, Tile { x: 3, y: 1 })],
+    [(:hands(:ana), :trace(24)), (:fixture(:top_board), :trace(0)), (:fixture(:ladle), :suds)],
+  )
+  expect Scene { ..scene, wanted: :pan }.draw().text().trim_end() == """
+    ░░░[▌ ·  ]░∴∴∴∴∴∴∴░ ╰──╯━━░[░░░░░]░ ▒▒▒▒▒ ░╰~~~~~╯░░░░
+    ░░░fridge ░ board ░ ▸pan  ░ oven  ░ towel ░ sink  ░░░░
+    ░            Ana                                     ░
+    ░            ∴∴∴                                     ░
+    ░                                                    ░
+    ░                                                    ░
+    ░                                                    ░
+    ░                                                    ░
+    ░    ░░°°°°°°°░░░    ░░ (∴∴∴) ░░░    ░░ >═══o ░░░    ░
+    ░    ░░ ladle ░░░    ░░SESAME ░░░    ░░ tongs ░░░    ░
+    ░                                                    ░
+    ░                                                    ░
+    ░                                                    ░
+    ░                                                    ░
+    ░                    You                             ░
+    ░                    ╰●╯                             ░
+    ░░░╰~~~~~╯░ ▒▒▒▒▒ ░║(o_o)║░ ╰──╯━━░ ▄▄▄▄o ░[▌ ·  ]░░░░
+    ░░░ sink  ░ towel ░ chef  ░ ▸pan  ░ board ░fridge ░░░░
+    """
+}
+
+test "everyone on one tile can be seen, even against a wall" {
+  tile = Tile { x: each(0, 6, 12), y: 2 }
+  expect Scene.of(Person.all.map(person => (person, tile)))
+    .draw()
+    .text()
+    .contains("YouAnaBenKitGus")
+}
+
+test "your hands and the plate glow separately" {
+  (thing, shown) = each((Thing.plate, "╰∴╯"), (:hands(:you), "∴●∴"))
+  expect Scene.of([(:you, Tile { x: 1, y: 2 })], [(thing, :trace(0))]).draw().text().contains(shown)
+}

@@ -48,6 +48,9 @@ pub table Fixture | kind: Kind | x: Int | y: Int | title: Str {
 
 pub fn Kind.fixtures(self) -> List<Fixture> { Fixture.all.filter(fixture => fixture.kind == self) }
 
+// The jar is where sesame belongs, and no hand ever touches a sink or the door.
+pub fn Kind.can_be_scrubbed(self) -> Bool { not (self is :sesame | :sink | :door) }
+
 pub fn Tile.neighbor(self, direction: Direction) -> Tile {
   Tile { x: @x + direction.dx, y: @y + direction.dy }
 }

@@ -129,7 +129,7 @@ fn Kitchen.use(edit self, fixture: Fixture) {
 }
 
 fn Kitchen.scrub(edit self, fixture: Fixture) {
-  if fixture.kind is :sesame | :sink | :door { return @refuse(:cannot_scrub) }
+  if not fixture.kind.can_be_scrubbed() { return @refuse(:cannot_scrub) }
   @room.start_job(:you, :scrub)
 }
 

@@ -3,7 +3,7 @@ import ./cooks { Role }
 import ./floor { Kind }
 
 pub const max_stars = 3
-pub const grace_seconds = 10
+const grace_seconds = 10
 
 // `cook_step` is the ticks that a cook takes to cross a tile. `par` is the seconds in which a dish
 // earns every star, and `patience` is the seconds that the guest will wait.
@@ -30,7 +30,15 @@ pub table Night.staff(self) -> [Role] {
   :thursday or :friday => [:salads, :sauces, :noodles, :porter]
 }
 
-// The stars for a dish that's served after this long. The guest's wait is in whole seconds.
-pub fn Night.stars(self, seconds: Int) -> Int {
-  if seconds <= @par { max_stars } else if seconds <= @par + grace_seconds { 2 } else { 1 }
+// The longest wait, in seconds, that still earns this many stars.
+pub fn Night.deadline(self, stars: Int) -> Int {
+  if stars == 1 { @patience } else { @par + (max_stars - stars) * grace_seconds }
+}
+
+pub fn Night.stars(self, seconds_waited: Int) -> Int {
+  for stars in reverse 2..=max_stars {
+    if seconds_waited <= @deadline(stars) { return stars }
+  }
+
+  1
 }

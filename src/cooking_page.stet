@@ -1,0 +1,126 @@
+// The page on which the game is played: the kitchen, the ticket beside it, and the clock below.
+import extra/tui { Frame, Style }
+import ./floor { Fixture, Kind }
+import ./glow { Glow }
+import ./kitchen { Kitchen }
+import ./layout
+import ./room { ticks_per_second }
+import ./scene { Scene }
+import ./styles
+import ./things { Thing }
+import ./words
+
+const glow_list_row = 14
+const urgent_seconds = 15
+
+pub fn draw(edit frame: Frame, kitchen: Kitchen) {
+  glows = glow.glows(kitchen.room.traces)
+  wanted = kitchen.next_step() else :door
+  layout.put_scene(edit frame, Scene {
+    time: kitchen.room.now(),
+    bodies: kitchen.room.bodies,
+    glows,
+    wanted: if kitchen.ticks_until_order() == 0 { wanted } else { none },
+  })
+
+  draw_ticket(edit frame, kitchen)
+  draw_glow_list(edit frame, glows)
+  draw_clock(edit frame, kitchen)
+  (message, style) = status(kitchen)
+  frame.put(1, layout.message_row + 1, message, style)
+  layout.put_keys(edit frame, [
+    ("Arrows/WASD", "walk"),
+    ("Space", "use"),
+    ("E", "scrub"),
+    ("Q", "quit"),
+  ])
+}
+
+fn draw_ticket(edit frame: Frame, kitchen: Kitchen) {
+  paper = styles.paint(16, 254)
+  remake = if kitchen.remakes > 0 { "  take {kitchen.remakes + 1}" } else { "" }
+  var lines: List<(Text, Style)> = [
+    (" NO SESAME!{remake}", styles.paint(231, 160, bold: true)),
+    (" {kitchen.night.dish}", Style { ..paper, bold: true }),
+  ]
+  for step, kind in kitchen.night.recipe() + [Kind.door] {
+    lines.push(
+      if step < kitchen.steps_done {
+        (" ✓ {words.task(kind)}", styles.paint(244, 254))
+      } else if step == kitchen.steps_done {
+        (" ▸ {words.task(kind)}", styles.paint(231, 28, bold: true))
+      } else {
+        ("   {words.task(kind)}", paper)
+      }
+    )
+  }
+
+  for row, (line, style) in lines {
+    frame.put(layout.side_column, layout.scene_row + row, line.pad_end(layout.side_columns), style)
+  }
+}
+
+fn draw_glow_list(edit frame: Frame, glows: Map<Thing, Glow>) {
+  frame.put(layout.side_column, glow_list_row - 1, "Just now", styles.faint)
+  entries = glows.entry_list()
+  for row, entry in entries.last_items(layout.scene_row + scene.rows - glow_list_row) {
+    (mark, style) = if entry.value is :suds { ("°", styles.water) } else { ("∴", styles.amber) }
+    frame.put(layout.side_column, glow_list_row + row, "{mark} {words.name(entry.key)}", style)
+  }
+}
+
+fn draw_clock(edit frame: Frame, kitchen: Kitchen) {
+  if kitchen.ticks_until_order() > 0 {
+    seconds = kitchen.ticks_until_order().ceil_div(ticks_per_second)
+    return frame.put(
+      1,
+      layout.message_row,
+      "The order comes in {seconds}s. Watch the cooks!",
+      styles.heading,
+    )
+  }
+
+  night = kitchen.night
+  waited = kitchen.seconds_waited()
+  left = night.patience - waited
+  stars = night.stars(waited)
+  style = if left <= urgent_seconds { styles.bad } else { styles.good }
+  frame.put(1, layout.message_row, "Guest {bar(left, night.patience, 42)} {left}s", style)
+
+  prize = "{words.stars(stars)} for {night.deadline(stars) - waited}s more"
+  frame.put(layout.side_column, layout.message_row, prize, styles.heading)
+}
+
+fn status(kitchen: Kitchen) -> (Text, Style) {
+  you = kitchen.room.bodies[:you]
+  if you.job is some(job) {
+    done = job.chore.ticks - (job.end - kitchen.room.now())
+    return ("{words.activity(job.chore)} {bar(done, job.chore.ticks, 20)}", styles.heading)
+  }
+
+  if kitchen.notice() is some(notice) { return (words.refusal(notice), styles.bad) }
+  if kitchen.wet_ticks_left() > 0 {
+    seconds = kitchen.wet_ticks_left().ceil_div(ticks_per_second)
+    return ("Wet hands: {seconds}s to dry, unless you use a towel.", styles.water)
+  }
+
+  fixture = you.tile.fixture() else return ("", styles.plain)
+  (hint(kitchen, fixture), styles.plain)
+}
+
+// Says what the keys would do at this fixture.
+fn hint(kitchen: Kitchen, fixture: Fixture) -> Text {
+  var hints = List<Text>()
+  is_next = kitchen.next_step() == fixture.kind and kitchen.ticks_until_order() == 0
+  if is_next or fixture.kind is :sink | :towel | :door {
+    hints.push("Space: {words.task(fixture.kind).lower_ascii()}")
+  }
+
+  if fixture.kind.can_be_scrubbed() { hints.push("E: scrub the {fixture.title}") }
+  hints.join("    ")
+}
+
+fn bar(part: Int, whole: Int, columns: Int) -> Text {
+  filled = (part * columns).ceil_div(whole)
+  "━".repeat(filled) + "·".repeat(columns - filled)
+}

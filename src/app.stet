@@ -2,9 +2,10 @@
 import random { Rng }
 import ./kitchen { Command, Kitchen }
 import ./nights { Night }
+import ./replay { Replay }
 
 pub type Input = play(Command) | confirm | quit
-pub type Page = cooking | served | guest_left
+pub type Page = cooking | replay(Replay) | served | guest_left
 
 pub type App {
   pub readonly page: Page = :cooking,
@@ -22,17 +23,25 @@ pub fn App.handle(edit self, input: Input) {
   match (@page, input) {
     (_, :quit) => @has_quit = true
     (:cooking, :play(command)) => @kitchen.press(command)
+    (:replay(_), :play(:walk(direction))) => if edit @page is :replay(replay) {
+      replay.skip(direction.dx + direction.dy)
+    }
+    (:replay(_), :confirm) => {
+      @kitchen.remake()
+      @page = :cooking
+    }
     (:served | :guest_left, :confirm) => @begin(@kitchen.night)
     else => {}
   }
 }
 
 pub fn App.tick(edit self) {
+  if edit @page is :replay(replay) { replay.tick() }
   if @page is not :cooking { return }
   match @kitchen.tick() else return {
     :served => @page = :served
     :guest_left => @page = :guest_left
-    :rejected(_) => @kitchen.remake()
+    :rejected(trail) => @page = :replay(Replay.new(trail))
   }
 }
 

@@ -40,7 +40,7 @@ fn draw_ticket(edit frame: Frame, kitchen: Kitchen) {
   paper = styles.paint(16, 254)
   remake = if kitchen.remakes > 0 { "  take {kitchen.remakes + 1}" } else { "" }
   var lines: List<(Text, Style)> = [
-    (" NO SESAME!{remake}", styles.paint(231, 160, bold: true)),
+    (" NO SESAME!{remake}", styles.alarm),
     (" {kitchen.night.dish}", Style { ..paper, bold: true }),
   ]
   for step, kind in kitchen.night.recipe() + [Kind.door] {

@@ -12,6 +12,7 @@ pub const faint = paint(245, backdrop)
 pub const heading = paint(231, backdrop, bold: true)
 pub const good = paint(120, backdrop, bold: true)
 pub const bad = paint(203, backdrop, bold: true)
+pub const alarm = paint(231, 160, bold: true)
 pub const water = paint(117, backdrop)
 
 // Amber is kept for sesame.

@@ -4,6 +4,7 @@ import extra/tui { Frame, Key }
 import ./app { App, Input }
 import ./cooking_page
 import ./layout
+import ./replay_page
 import ./room { ticks_per_second }
 import ./styles
 
@@ -50,6 +51,7 @@ fn draw_page(app: App) -> Frame {
   frame.append("  {app.kitchen.night.title}", styles.plain)
   match app.page {
     :cooking => cooking_page.draw(edit frame, app.kitchen)
+    :replay(replay) => replay_page.draw(edit frame, replay, app.kitchen.room)
     :served => frame.put(1, 2, "Served! Press Enter to play again.", styles.good)
     :guest_left => frame.put(1, 2, "The guest has left. Press Enter to try again.", styles.bad)
   }

@@ -87,3 +87,32 @@ test "the game waits while the terminal is too small" {
   game.wait(20)
   expect game.app.kitchen.room.now() == 20 and game.screen().contains("Garden salad")
 }
+
+// Waits until Ana has dirtied the top board, and then chops on it.
+fn Game.get_rejected(edit self) {
+  @wait(200)
+  expect @app.kitchen.room.traces.trail(:fixture(:top_board)) is not none
+  for fixture in [Fixture.bottom_fridge, :top_board, :door] { @use(fixture) }
+}
+
+test "the chef replays a spoiled plate's touches while the clock waits, and then it's remade" {
+  var game = Game.new(), told = List<Text>()
+  game.get_rejected()
+  time = game.app.kitchen.room.now()
+  for _ in 0..100 {
+    game.press(" ")  // The key that showed the plate may still be held.
+    told.push_unique(game.screen().lines()[layout.message_row + 1].trim())
+    game.wait(1)
+  }
+
+  expect told == [
+    "1/3 at 0.5s  Ana reached into the sesame jar.",
+    "2/3 at 3.8s  Ana left it on the top board.",
+    "3/3 at 30.4s  It went from the top board onto the plate.",
+  ]
+  expect game.app.kitchen.room.now() == time
+  game.press("\x1b[D")
+  expect game.screen().contains("2/3")
+  game.press("\r")
+  expect game.screen().contains("take 2") and game.screen().contains("▸ Fetch from a fridge")
+}

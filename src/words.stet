@@ -45,3 +45,15 @@ pub table refusal(notice: Notice) -> Str {
 }
 
 pub fn stars(earned: Int) -> Text { "★".repeat(earned) + "☆".repeat(max_stars - earned) }
+
+// Tells of a touch that passed sesame from one thing to another.
+pub fn narration(from: Thing, to: Thing) -> Text {
+  match (from, to) {
+    (:fixture(:jar), :hands(person)) => "{person.title} reached into the sesame jar."
+    (:fixture(source), :hands(person)) => "{person.title} picked it up from the {source.title}."
+    (:hands(person), :fixture(target)) => "{person.title} left it on the {target.title}."
+    (:hands(person), :hands(_)) => "{person.title} brushed against {name(to)}."
+    (:fixture(source), _) => "It went from the {source.title} onto the {name(to)}."
+    else => "It went from {name(from)} onto the {name(to)}."
+  }
+}

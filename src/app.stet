@@ -1,15 +1,16 @@
 // Which page the game is on, and what each input does there. It knows nothing of the screen.
 import random { Rng }
-import ./kitchen { Command, Kitchen }
+import ./kitchen { Command, Kitchen, Outcome }
 import ./nights { Night }
 import ./replay { Replay }
 
-pub type Input = play(Command) | confirm | quit
-pub type Page = cooking | replay(Replay) | served | guest_left
+pub type Input = play(Command) | confirm | retry | quit
+pub type Page = briefing | cooking | replay(Replay) | served | guest_left
 
 pub type App {
-  pub readonly page: Page = :cooking,
+  pub readonly page: Page = :briefing,
   pub readonly kitchen: Kitchen,
+  pub readonly best_stars: Map<Night, Int> = Map(),
   pub readonly has_quit: Bool = false,
   rng: Rng,
 }
@@ -22,6 +23,7 @@ pub fn App.new(seed: i128) -> App {
 pub fn App.handle(edit self, input: Input) {
   match (@page, input) {
     (_, :quit) => @has_quit = true
+    (:briefing, :confirm) => @page = :cooking
     (:cooking, :play(command)) => @kitchen.press(command)
     (:replay(_), :play(:walk(direction))) => if edit @page is :replay(replay) {
       replay.skip(direction.dx + direction.dy)
@@ -30,23 +32,37 @@ pub fn App.handle(edit self, input: Input) {
       @kitchen.remake()
       @page = :cooking
     }
-    (:served | :guest_left, :confirm) => @begin(@kitchen.night)
+    (:served, :confirm) => @move_on()
+    (:served, :retry) | (:guest_left, :confirm | :retry) => @begin(@kitchen.night)
     else => {}
   }
 }
 
 pub fn App.tick(edit self) {
   if edit @page is :replay(replay) { replay.tick() }
-  if @page is not :cooking { return }
-  match @kitchen.tick() else return {
-    :served => @page = :served
+  if @page is :cooking and @kitchen.tick() is some(outcome) { @conclude(outcome) }
+}
+
+fn App.conclude(edit self, outcome: Outcome) {
+  match outcome {
+    :served => {
+      edit best = @best_stars.get_or_insert(@kitchen.night, 0)
+      best = max(best, @kitchen.night.stars(@kitchen.seconds_waited()))
+      @page = :served
+    }
     :guest_left => @page = :guest_left
     :rejected(trail) => @page = :replay(Replay.new(trail))
   }
 }
 
+fn App.move_on(edit self) {
+  if @kitchen.night.next() is some(night) { return @begin(night) }
+  @best_stars.clear()
+  @begin(:monday)
+}
+
 // The cooks have new habits each time, so a night can't be learned by heart.
 fn App.begin(edit self, night: Night) {
   @kitchen = Kitchen.new(night, @rng.next())
-  @page = :cooking
+  @page = :briefing
 }

@@ -36,6 +36,17 @@ pub fn draw(edit frame: Frame, kitchen: Kitchen) {
   ])
 }
 
+// Shows the kitchen and the ticket before anyone moves, so that the player can plan a route.
+pub fn draw_briefing(edit frame: Frame, kitchen: Kitchen) {
+  night = kitchen.night
+  layout.put_scene(edit frame, Scene { time: 0, bodies: kitchen.room.bodies, glows: Map() })
+  draw_ticket(edit frame, kitchen)
+  frame.put(1, layout.message_row, words.briefing(night), styles.heading)
+  terms = "The guest will wait {night.patience}s. Serve within {night.par}s for every star."
+  frame.put(1, layout.message_row + 1, terms, styles.plain)
+  layout.put_keys(edit frame, [("Enter", "start"), ("Q", "quit")])
+}
+
 fn draw_ticket(edit frame: Frame, kitchen: Kitchen) {
   paper = styles.paint(16, 254)
   remake = if kitchen.remakes > 0 { "  take {kitchen.remakes + 1}" } else { "" }

@@ -1,5 +1,5 @@
 // The parts of the screen that every page shares.
-import extra/tui { Frame }
+import extra/tui { Frame, Style }
 import ./scene { Scene }
 import ./styles
 
@@ -18,6 +18,10 @@ pub fn fill(edit frame: Frame) {
 }
 
 pub fn put_scene(edit frame: Frame, shown: Scene) { frame.put_frame(0, scene_row, shown.draw()) }
+
+pub fn put_centered(edit frame: Frame, row: Int, text: Str, style: Style) {
+  frame.put((columns - text.char_count()) / 2, row, text, style)
+}
 
 // Lists keys and what they do, along the bottom.
 pub fn put_keys(edit frame: Frame, keys: [(Str, Str)]) {

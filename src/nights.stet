@@ -42,3 +42,5 @@ pub fn Night.stars(self, seconds_waited: Int) -> Int {
 
   1
 }
+
+pub fn Night.next(self) -> Night? { Night.all.get(Int(self) + 1) }

@@ -5,6 +5,7 @@ import ./app { App, Input }
 import ./cooking_page
 import ./layout
 import ./replay_page
+import ./result_page
 import ./room { ticks_per_second }
 import ./styles
 
@@ -40,6 +41,7 @@ table input_for(key: Key) -> Input? {
   :char(' ')                 => :play(:use)
   :char('e' | 'E')           => :play(:scrub)
   :enter                     => :confirm
+  :char('r' | 'R')           => :retry
   :char('q' | 'Q')           => :quit
   else                       => none
 }
@@ -50,10 +52,11 @@ fn draw_page(app: App) -> Frame {
   frame.put(1, 0, "ONE CLEAN PLATE", styles.heading)
   frame.append("  {app.kitchen.night.title}", styles.plain)
   match app.page {
+    :briefing => cooking_page.draw_briefing(edit frame, app.kitchen)
     :cooking => cooking_page.draw(edit frame, app.kitchen)
     :replay(replay) => replay_page.draw(edit frame, replay, app.kitchen.room)
-    :served => frame.put(1, 2, "Served! Press Enter to play again.", styles.good)
-    :guest_left => frame.put(1, 2, "The guest has left. Press Enter to try again.", styles.bad)
+    :served => result_page.draw_served(edit frame, app.kitchen, app.best_stars)
+    :guest_left => result_page.draw_guest_left(edit frame, app.best_stars)
   }
 
   frame

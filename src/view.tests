@@ -3,9 +3,10 @@ import ./floor { Fixture, Tile, step_toward }
 
 type Game { app: App, session: ui.Session }
 
+// Begins with Monday under way.
 fn Game.new(size: (Int, Int) = (80, 24)) -> Game {
   var game = Game { app: App.new(1), session: ui.Session.new(size) }
-  _ = game.screen()
+  game.press("\r")
   game
 }
 
@@ -115,4 +116,19 @@ test "the chef replays a spoiled plate's touches while the clock waits, and then
   expect game.screen().contains("2/3")
   game.press("\r")
   expect game.screen().contains("take 2") and game.screen().contains("▸ Fetch from a fridge")
+}
+
+test "a clean salad earns its stars, and leads on to Tuesday" {
+  var game = Game.new()
+  game.wait(100)
+  for fixture in [Fixture.bottom_fridge, :bottom_board, :tongs, :door] { game.use(fixture) }
+  expect game.screen().contains("Garden salad, served clean in 13s  ★★★")
+  game.press("\r")
+  expect game.screen().contains("Tuesday") and game.screen().contains("Pour with the ladle")
+}
+
+test "the guest goes home if nothing is served" {
+  var game = Game.new()
+  game.wait(701)
+  expect game.screen().contains("gone home hungry")
 }

@@ -1,7 +1,7 @@
 // What the game calls things, and what it says to the player.
 import ./floor { Kind }
 import ./kitchen { Notice }
-import ./nights { max_stars }
+import ./nights { Night, max_stars }
 import ./room { Chore }
 import ./things { Thing }
 
@@ -56,4 +56,12 @@ pub fn narration(from: Thing, to: Thing) -> Text {
     (:fixture(source), _) => "It went from the {source.title} onto the {name(to)}."
     else => "It went from {name(from)} onto the {name(to)}."
   }
+}
+
+pub table briefing(night: Night) -> Str {
+  :monday    => "A quiet start. Watch what Ana touches after the jar, and use the other one."
+  :tuesday   => "Ben never goes near the jar. But he does open the same fridges."
+  :wednesday => "Kit is on noodles, so that's two pairs of hands in the jar."
+  :thursday  => "Everyone's in a hurry. Gus is washing up, so remember what he scrubs."
+  :friday    => "It's the guest's birthday. Eight steps, a full house, and one clean plate."
 }

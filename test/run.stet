@@ -29,7 +29,7 @@ fn main() {
   terminal = Exec.stream(child, :input) else panic("it has no terminal")
   var screen = tui.Pane.new(80, 24, 0)
   wait_for(terminal, edit screen, "Garden salad")
-  terminal.add(" ".bytes)
+  terminal.add("\r ".bytes)
   wait_for(terminal, edit screen, "Spotless so far")
   terminal.add("q".bytes)
 

@@ -1,0 +1,38 @@
+import ./bots { Bot }
+
+// Has a bot play the night, which must have begun.
+fn App.play(edit self, bot: Bot) { @conclude(bot.play(edit @kitchen)) }
+
+test "a week runs from Monday to Friday, and then starts afresh" {
+  var app = App.new(1)
+  for night in Night.all {
+    expect app.page is :briefing and app.kitchen.night == night
+    app.handle(:confirm)
+    app.play(:attentive)
+    expect app.page is :served and app.best_stars.size == Int(night) + 1
+    app.handle(:confirm)
+  }
+
+  expect app.kitchen.night == :monday and app.best_stars.is_empty()
+}
+
+test "retrying a night keeps its best stars" {
+  var app = App.new(1), best = List<Int>()
+  for bot in [Bot.anxious, :attentive, :anxious] {
+    app.handle(:confirm)
+    app.play(bot)
+    best.push(app.best_stars[:monday])
+    app.handle(:retry)
+  }
+
+  expect best == [2, 3, 3]
+}
+
+test "a night that's lost is played again, in a fresh kitchen" {
+  var app = App.new(1)
+  app.handle(:confirm)
+  while app.page is :cooking { app.tick() }
+  expect app.page is :guest_left and app.best_stars.is_empty()
+  app.handle(:confirm)
+  expect app.page is :briefing and app.kitchen.night == :monday and app.kitchen.room.now() == 0
+}

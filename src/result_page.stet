@@ -1,0 +1,81 @@
+// The pages that end a night.
+import extra/tui { Frame, Style }
+import ./kitchen { Kitchen }
+import ./layout
+import ./nights { Night, max_stars }
+import ./styles
+import ./words
+
+const full_plate: [Str; 5] = [
+  "      (  )  (        ",
+  " ╷╷╷   )(    )     ▐ ",
+  " ╰┬╯    ▄▄▄▄       █ ",
+  "  │ ▀▄▄██████▄▄▀   │ ",
+  "  │    ▀▀▀▀▀▀      │ ",
+]
+
+const empty_place: [Str; 5] = [
+  "                     ",
+  " ╷╷╷               ▐ ",
+  " ╰┬╯               █ ",
+  "  │                │ ",
+  "  │                │ ",
+]
+
+const picture_row = 2
+const week_row = 13
+
+table review(stars: Int) -> Str {
+  3    => "\"Still piping hot, and I didn't have to worry once.\""
+  2    => "\"Lovely. Thank you for taking such care.\""
+  else => "\"Everyone else had finished, but it was safe.\""
+}
+
+pub fn draw_served(edit frame: Frame, kitchen: Kitchen, best: Map<Night, Int>) {
+  night = kitchen.night
+  stars = night.stars(kitchen.seconds_waited())
+  headline = "{night.dish}, served clean in {kitchen.seconds_waited()}s  {words.stars(stars)}"
+  draw_table(edit frame, full_plate, headline, styles.good, review(stars))
+  draw_week(edit frame, best)
+
+  if night.next() is some(next) {
+    return layout.put_keys(edit frame, [
+      ("Enter", "on to {next.title}"),
+      ("R", "retry"),
+      ("Q", "quit"),
+    ])
+  }
+
+  total = "{best.values().sum()} of {Night.all.size * max_stars} stars"
+  layout.put_centered(
+    edit frame,
+    layout.message_row,
+    "A whole week, and not one seed. {total}!",
+    styles.good,
+  )
+  layout.put_keys(edit frame, [("Enter", "start a new week"), ("R", "retry"), ("Q", "quit")])
+}
+
+pub fn draw_guest_left(edit frame: Frame, best: Map<Night, Int>) {
+  remark = "\"Never mind. I have crackers in the car.\""
+  draw_table(edit frame, empty_place, "The guest has gone home hungry", styles.bad, remark)
+  draw_week(edit frame, best)
+  layout.put_keys(edit frame, [("Enter", "try again"), ("Q", "quit")])
+}
+
+fn draw_table(edit frame: Frame, picture: [Str], headline: Str, style: Style, remark: Str) {
+  for row, line in picture {
+    layout.put_centered(edit frame, picture_row + row, line, styles.plain)
+  }
+
+  layout.put_centered(edit frame, picture_row + picture.size + 1, headline, style)
+  layout.put_centered(edit frame, picture_row + picture.size + 3, remark, styles.plain)
+}
+
+fn draw_week(edit frame: Frame, best: Map<Night, Int>) {
+  for row, night in Night.all {
+    line = night.title.pad_end(11) + night.dish.pad_end(18) + words.stars(best.get(night) else 0)
+    style = if best.has(night) { styles.heading } else { styles.faint }
+    layout.put_centered(edit frame, week_row + row, line, style)
+  }
+}

@@ -4,11 +4,11 @@ import ./kitchen { Command, Kitchen, Outcome }
 import ./nights { Night }
 import ./replay { Replay }
 
-pub type Input = play(Command) | confirm | retry | quit
-pub type Page = briefing | cooking | replay(Replay) | served | guest_left
+pub type Input = play(Command) | confirm | pause | retry | quit
+pub type Page = welcome | briefing | cooking | paused | replay(Replay) | served | guest_left
 
 pub type App {
-  pub readonly page: Page = :briefing,
+  pub readonly page: Page = :welcome,
   pub readonly kitchen: Kitchen,
   pub readonly best_stars: Map<Night, Int> = Map(),
   pub readonly has_quit: Bool = false,
@@ -22,8 +22,11 @@ pub fn App.new(seed: i128) -> App {
 
 pub fn App.handle(edit self, input: Input) {
   match (@page, input) {
+    // The key for quitting is among the keys for walking, so at first it only pauses.
+    (:cooking, :pause | :quit) => @page = :paused
     (_, :quit) => @has_quit = true
-    (:briefing, :confirm) => @page = :cooking
+    (:welcome, :confirm) => @page = :briefing
+    (:briefing, :confirm) | (:paused, :confirm | :pause) => @page = :cooking
     (:cooking, :play(command)) => @kitchen.press(command)
     (:replay(_), :play(:walk(direction))) => if edit @page is :replay(replay) {
       replay.skip(direction.dx + direction.dy)

@@ -1,10 +1,16 @@
 import ./bots { Bot }
 
+fn at_first_briefing() -> App {
+  var app = App.new(1)
+  app.handle(:confirm)
+  app
+}
+
 // Has a bot play the night, which must have begun.
 fn App.play(edit self, bot: Bot) { @conclude(bot.play(edit @kitchen)) }
 
 test "a week runs from Monday to Friday, and then starts afresh" {
-  var app = App.new(1)
+  var app = at_first_briefing()
   for night in Night.all {
     expect app.page is :briefing and app.kitchen.night == night
     app.handle(:confirm)
@@ -17,7 +23,7 @@ test "a week runs from Monday to Friday, and then starts afresh" {
 }
 
 test "retrying a night keeps its best stars" {
-  var app = App.new(1), best = List<Int>()
+  var app = at_first_briefing(), best = List<Int>()
   for bot in [Bot.anxious, :attentive, :anxious] {
     app.handle(:confirm)
     app.play(bot)
@@ -29,7 +35,7 @@ test "retrying a night keeps its best stars" {
 }
 
 test "a night that's lost is played again, in a fresh kitchen" {
-  var app = App.new(1)
+  var app = at_first_briefing()
   app.handle(:confirm)
   while app.page is :cooking { app.tick() }
   expect app.page is :guest_left and app.best_stars.is_empty()

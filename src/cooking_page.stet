@@ -32,7 +32,7 @@ pub fn draw(edit frame: Frame, kitchen: Kitchen) {
     ("Arrows/WASD", "walk"),
     ("Space", "use"),
     ("E", "scrub"),
-    ("Q", "quit"),
+    ("P", "pause and help"),
   ])
 }
 

@@ -3,6 +3,7 @@ import extra/term_ui as ui
 import extra/tui { Frame, Key }
 import ./app { App, Input }
 import ./cooking_page
+import ./help_page
 import ./layout
 import ./replay_page
 import ./result_page
@@ -34,24 +35,28 @@ pub fn show(edit app: App) {
 }
 
 table input_for(key: Key) -> Input? {
-  :left or :char('a' | 'A')  => :play(:walk(:left))
-  :right or :char('d' | 'D') => :play(:walk(:right))
-  :up or :char('w' | 'W')    => :play(:walk(:up))
-  :down or :char('s' | 'S')  => :play(:walk(:down))
-  :char(' ')                 => :play(:use)
-  :char('e' | 'E')           => :play(:scrub)
-  :enter                     => :confirm
-  :char('r' | 'R')           => :retry
-  :char('q' | 'Q')           => :quit
-  else                       => none
+  :left or :char('a' | 'A')         => :play(:walk(:left))
+  :right or :char('d' | 'D')        => :play(:walk(:right))
+  :up or :char('w' | 'W')           => :play(:walk(:up))
+  :down or :char('s' | 'S')         => :play(:walk(:down))
+  :char(' ')                        => :play(:use)
+  :char('e' | 'E')                  => :play(:scrub)
+  :enter                            => :confirm
+  :char('r' | 'R')                  => :retry
+  :escape or :char('p' | 'P' | '?') => :pause
+  :char('q' | 'Q')                  => :quit
+  else                              => none
 }
 
 fn draw_page(app: App) -> Frame {
   var frame = Frame.new((layout.columns, layout.rows))
   layout.fill(edit frame)
   frame.put(1, 0, "ONE CLEAN PLATE", styles.heading)
-  frame.append("  {app.kitchen.night.title}", styles.plain)
+  if app.page is not :welcome { frame.append("  {app.kitchen.night.title}", styles.plain) }
+  if app.page is :paused { frame.append(", paused", styles.plain) }
   match app.page {
+    :welcome => help_page.draw(edit frame, enter_does: "start")
+    :paused => help_page.draw(edit frame, enter_does: "carry on")
     :briefing => cooking_page.draw_briefing(edit frame, app.kitchen)
     :cooking => cooking_page.draw(edit frame, app.kitchen)
     :replay(replay) => replay_page.draw(edit frame, replay, app.kitchen.room)

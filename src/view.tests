@@ -1,4 +1,5 @@
 // These tests type into the whole game, with no terminal.
+import random
 import ./floor { Fixture, Tile, step_toward }
 
 type Game { app: App, session: ui.Session }
@@ -6,7 +7,7 @@ type Game { app: App, session: ui.Session }
 // Begins with Monday under way.
 fn Game.new(size: (Int, Int) = (80, 24)) -> Game {
   var game = Game { app: App.new(1), session: ui.Session.new(size) }
-  game.press("\r")
+  game.press("\r\r")
   game
 }
 
@@ -131,4 +132,40 @@ test "the guest goes home if nothing is served" {
   var game = Game.new()
   game.wait(701)
   expect game.screen().contains("gone home hungry")
+}
+
+test "a pause stops the clock, and hides the kitchen" {
+  var game = Game.new()
+  game.wait(10)
+  game.press(each("p", "q", "?", "\x1b"))
+  game.wait(50)
+  expect game.screen().contains("paused") and not game.screen().contains("Ana")
+  game.press("\r")
+  expect game.app.kitchen.room.now() == 10 and game.screen().contains("∴ Ana's hands")
+}
+
+test "it takes two presses of Q to leave in the middle of a night" {
+  var game = Game.new()
+  game.press("q")
+  expect not game.session.has_quit()
+  game.press("q")
+  expect game.session.has_quit()
+}
+
+test "the game keeps drawing, whatever is pressed" {
+  set_time_limit(120s)
+  var rng = random.new(each(0..3)), app = App.new(rng.next()), pages = Set<Text>()
+  inputs = "wasd  e\rpr".char_list().map(key => if key == '\r' {
+    Input.confirm
+  } else {
+    input_for(:char(key)) else panic("it's one of the game's keys")
+  })
+
+  for _ in 0..6000 {
+    app.handle(inputs[rng.below(inputs.size)])
+    app.tick()
+    pages.add(draw_page(app).text().lines()[layout.rows - 1])
+  }
+
+  expect pages.size >= 4
 }

@@ -28,10 +28,13 @@ fn main() {
   :started(child) = exec.start(program, options) else panic("it didn't start")
   terminal = Exec.stream(child, :input) else panic("it has no terminal")
   var screen = tui.Pane.new(80, 24, 0)
+  wait_for(terminal, edit screen, "One guest can't have sesame")
+  terminal.add("\r".bytes)
   wait_for(terminal, edit screen, "Garden salad")
   terminal.add("\r ".bytes)
   wait_for(terminal, edit screen, "Spotless so far")
-  terminal.add("q".bytes)
+  wait_for(terminal, edit screen, "∴ Ana's hands")
+  terminal.add("qq".bytes)
 
   // Read to the end, since it can't end while the terminal's buffer is full.
   while tasks.limit_waits(10s, () => terminal.next()) is not none {}

@@ -92,14 +92,18 @@ fn draw_clock(edit frame: Frame, kitchen: Kitchen) {
   }
 
   night = kitchen.night
-  waited = kitchen.seconds_waited()
-  left = night.patience - waited
-  stars = night.stars(waited)
+  left = seconds_until(kitchen, night.patience)
+  stars = night.stars(kitchen.seconds_waited())
   style = if left <= urgent_seconds { styles.bad } else { styles.good }
   frame.put(1, layout.message_row, "Guest {bar(left, night.patience, 42)} {left}s", style)
 
-  prize = "{words.stars(stars)} for {night.deadline(stars) - waited}s more"
+  prize = "{words.stars(stars)} for {seconds_until(kitchen, night.deadline(stars))}s more"
   frame.put(layout.side_column, layout.message_row, prize, styles.heading)
+}
+
+// Rounds up, so that the clock doesn't say 0s while there's still time.
+fn seconds_until(kitchen: Kitchen, deadline: Int) -> Int {
+  deadline - kitchen.ticks_waited() / ticks_per_second
 }
 
 fn status(kitchen: Kitchen) -> (Text, Style) {

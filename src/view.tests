@@ -71,6 +71,14 @@ test "the ticket and the clock follow the cooking" {
   expect game.screen().contains("✓ Fetch from a fridge") and game.screen().contains("▸board")
 }
 
+test "the clock doesn't reach zero early" {
+  var game = Game.new()
+  game.wait(249)
+  expect game.screen().contains("★★★ for 1s more")
+  game.wait(2)
+  expect game.screen().contains("★★☆ for 10s more")
+}
+
 test "washing shows its progress, and leaves wet hands" {
   var game = Game.new()
   game.use(:bottom_sink)

@@ -8,7 +8,7 @@ const suds_ticks = 12
 // A trace holds its age in ticks. Suds show that a thing was washed, and not whether it needed it.
 pub type Glow = trace(Int) | suds
 
-// Returns the things that glow now, in the order in which they began to.
+// Returns the things that glow now, oldest first.
 pub fn glows(traces: Traces) -> Map<Thing, Glow> {
   var found = Map<Thing, Glow>()
   first_recent = traces.log.partition_point(event => traces.now - event.time >= glow_ticks)

@@ -1,0 +1,6 @@
+test "Friday's result adds up the week" {
+  var frame = Frame.new((80, 24))
+  best = Map.of(Night.all, night => (night, if night is :tuesday { 1 } else { 3 }))
+  draw_served(edit frame, Kitchen.new(:friday, 0), best)
+  expect frame.text().contains("Tomato soup       ★☆☆") and frame.text().contains("13 of 15 stars")
+}

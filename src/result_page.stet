@@ -26,7 +26,7 @@ const picture_row = 2
 const week_row = 13
 
 table review(stars: Int) -> Str {
-  3    => "\"Still piping hot, and I didn't have to worry once.\""
+  3    => "\"Served with everyone else, and I didn't have to worry once.\""
   2    => "\"Lovely. Thank you for taking such care.\""
   else => "\"Everyone else had finished, but it was safe.\""
 }

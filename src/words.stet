@@ -60,7 +60,7 @@ pub fn narration(from: Thing, to: Thing) -> Text {
 
 pub table briefing(night: Night) -> Str {
   :monday    => "A quiet start. Watch what Ana touches after the jar, and use the other one."
-  :tuesday   => "Ben never goes near the jar. But he does open the same fridges."
+  :tuesday   => "Ben never touches the jar. But he does open the same fridges."
   :wednesday => "Kit is on noodles, so that's two pairs of hands in the jar."
   :thursday  => "Everyone's in a hurry. Gus is washing up, so remember what he scrubs."
   :friday    => "It's the guest's birthday. Eight steps, a full house, and one clean plate."

@@ -16,3 +16,23 @@
    from the sesame to the plate.
 6. Every new trace glows, and once it has faded, nothing in the kitchen gives it away.
 7. A player who remembers well can always serve the dish in time.
+
+## Other rules that a player would notice
+- Sesame passes both ways in a touch. A thing that's already dirty doesn't glow again.
+- A cooking step puts your hands on the station. Then the tool touches the food, or at a fridge or
+  the oven, your hands do. A job can't be abandoned once it has begun.
+- Two people who step onto one tile brush hands, and stumble. That goes for two cooks as well.
+- Cooks neither run into you at a fixture, nor start to use the one that you're at.
+- Each cook has usual fixtures, which are chosen afresh for every try at a night. One time in five,
+  they use the other of a pair.
+- Washing your hands takes 2 seconds, and scrubbing takes 4. Neither touches anything else.
+- Wet hands can't cook. They dry in 5 seconds, or on a towel.
+- The order comes in after 10 seconds. Until then you can walk and wash, but not cook.
+- You can show the chef the plate at any time. A spoiled one is rejected. A clean one that isn't
+  finished is handed back as it is, which isn't a rejection.
+- A remade order gets a washed plate. Every other trace stays, and the guest's wait carries on.
+- The clock stops during a replay, during a pause, and while the terminal is too small. A pause
+  hides the kitchen.
+- A dish earns three stars within the night's par, two within 10 seconds more, and otherwise one.
+  If the guest's patience runs out, the night is played again.
+- Every try at a night starts in a clean kitchen. Nothing is saved when you quit.

@@ -70,19 +70,11 @@ pub proof fn every_trail_brings_sesame(log: [Event], trail: [Link], thing: Thing
   if not leads_to(log, trail, thing) or trail.is_empty() { return }
   last = trail[trail.size - 1]
   before = log[..log.size - 1]
-  in_order(log, trail, thing, trail.size - 1)
   if last.event == before.size {
     every_trail_brings_sesame(before, trail[..trail.size - 1], last.from)
   } else {
     every_trail_brings_sesame(before, trail, thing)
   }
-}
-
-proof fn in_order(log: [Event], trail: [Link], thing: Thing, at: Int) {
-  require leads_to(log, trail, thing), 0 <= at < trail.size
-  claim every i in 0..at { trail[i].event < trail[at].event }
-
-  if at > 0 { in_order(log, trail, thing, at - 1) }
 }
 
 // At first there's sesame only in its jar.

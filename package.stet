@@ -5,3 +5,5 @@ limits src/main.stet
   may run nothing
   only src/room may use src/traces.Traces.touch
   only src/room may use src/traces.Traces.wash
+  only src/kitchen may use src/room.Room.wash_plate
+  only src/app may use src/kitchen.Kitchen.remake

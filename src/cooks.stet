@@ -25,6 +25,8 @@ pub fn Cook.new(role: Role, step_ticks: Size, edit rng: Rng) -> Cook {
 
 // Does this tick's part of the routine.
 pub fn Cook.act(edit self, edit room: Room, edit rng: Rng) {
+  claim if (old room).is_dirty(:plate) { room.is_dirty(:plate) }
+
   person = @role.person
   if room.finish_job(person) is not none { return @choose_next_goal(edit rng) }
   if not room.is_free(person) { return }

@@ -5,7 +5,7 @@ import ./cooks { Cook }
 import ./floor { Direction, Fixture, Kind, Tile }
 import ./nights { Night }
 import ./room { Room, ticks_per_second }
-import ./things { Person }
+import ./things { Person, Thing }
 import ./traces { Link, carries, leads_to }
 
 const at_the_door = Tile { x: 5, y: 7 }
@@ -43,6 +43,10 @@ pub type Kitchen {
   hands_dry_at: Size = 0,
   last_notice: (Notice, Size)? = none,
 }
+  // Spoiled food can't be rescued. The only way to a clean plate is to start the dish again.
+  claim every method {
+    if (old @room).is_dirty(:plate) and not @room.is_dirty(:plate) { @steps_done == 0 }
+  }
 
 pub fn Kitchen.new(night: Night, seed: i128) -> Kitchen {
   var rng = random.new(seed)
@@ -78,14 +82,26 @@ pub fn Kitchen.tick(edit self) -> Outcome? {
     carries(@room.traces.log, :plate) and leads_to(@room.traces.log, trail, :plate)
   }
 
+  claim if (old @room).is_dirty(:plate) { @room.is_dirty(:plate) }
+
   if @ticks_left() == 0 { return :guest_left }
   @room.tick()
-  for edit cook in @cooks { cook.act(edit @room, edit @rng) }
+  for edit cook in @cooks {
+    invariant if (old @room).is_dirty(:plate) { @room.is_dirty(:plate) }
+
+    cook.act(edit @room, edit @rng)
+  }
+
   @move_player()
 }
 
 // Starts the order again on a washed plate. Every other trace stays where it is.
 pub fn Kitchen.remake(edit self) {
+  claim not @room.is_dirty(:plate) and @steps_done == 0
+  claim every thing: Thing {
+    if thing != :plate { @room.is_dirty(thing) == (old @room).is_dirty(thing) }
+  }
+
   @room.wash_plate()
   @waiting_commands.clear()
   @steps_done = 0
@@ -93,6 +109,8 @@ pub fn Kitchen.remake(edit self) {
 }
 
 fn Kitchen.move_player(edit self) -> Outcome? {
+  claim if (old @room).is_dirty(:plate) { @room.is_dirty(:plate) }
+
   if @room.finish_job(:you) is some(chore) {
     match chore {
       :cook => @steps_done += 1

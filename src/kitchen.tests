@@ -91,13 +91,27 @@ test "the guest leaves when their patience runs out" {
   expect kitchen.tick() == :guest_left
 }
 
+// Waits for Ana to dirty a fridge, and then fetches the food from it. Returns that fridge.
+fn Kitchen.spoil_plate(edit self) -> Fixture {
+  wait(edit self, 150)
+  fridge = Kind.fridge.fixtures()
+      .first_where(fixture => { @room.traces.trail(:fixture(fixture)) is not none })
+    else panic("Ana has been to a fridge")
+  @use_each([fridge])
+  fridge
+}
+
+test "no washing, drying or scrubbing gets a spoiled plate past the chef" {
+  var kitchen = Kitchen.new(:monday, 0)
+  _ = kitchen.spoil_plate()
+  fixture = each(Fixture.all.filter(other => other != :door))
+  expect perform_at(edit kitchen, fixture, each(Command.use, :scrub)) is none
+  expect perform_at(edit kitchen, :door, :use) is some(:rejected(_))
+}
+
 test "a spoiled order is remade on a clean plate, in the same dirty kitchen" {
   var kitchen = Kitchen.new(:monday, 0)
-  wait(edit kitchen, 150)
-  fridge = Kind.fridge.fixtures()
-      .first_where(fixture => { kitchen.room.traces.trail(:fixture(fixture)) is not none })
-    else panic("Ana has been to a fridge")
-  kitchen.use_each([fridge])
+  fridge = kitchen.spoil_plate()
   expect perform_at(edit kitchen, :door, :use) is some(:rejected(_))
 
   ticks_left = kitchen.ticks_left()

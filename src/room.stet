@@ -1,7 +1,7 @@
 // The people in the kitchen, and what their bodies do. Every touch and every wash happens here.
 import ./floor { Direction, Fixture, Tile }
 import ./things { Person, Thing }
-import ./traces { Traces }
+import ./traces { Action, Event, Traces, carries }
 
 // All times are in ticks.
 pub const ticks_per_second = 10
@@ -22,6 +22,12 @@ pub type Bodies = Map<Person, Body>
 
 // `film` has the bodies as they were at the end of each earlier tick, for the chef's replay.
 pub type Room { pub readonly traces: Traces, pub readonly bodies: Bodies, film: List<Bodies> = [] }
+  // Whatever anyone does, a trace stays until someone has finished washing that very thing.
+  claim every method except [wash_plate] {
+    every thing: Thing {
+      if (old self).is_dirty(thing) and not @is_dirty(thing) { (old self).has_been_washed(thing) }
+    }
+  }
 
 pub fn Room.new(people: [(Person, Tile)]) -> Room {
   bodies = Map.of(people, ((person, tile)) => (person, Body { tile }))
@@ -31,6 +37,8 @@ pub fn Room.new(people: [(Person, Tile)]) -> Room {
 pub fn Room.now(self) -> Size { @traces.now }
 
 pub fn Room.tick(edit self) {
+  claim @has_logged(old self, [])
+
   @film.push(@bodies)
   @traces.tick()
 }
@@ -80,6 +88,12 @@ pub fn Room.start_job(edit self, person: Person, chore: Chore) {
 
 // Finishes this person's job if its time is up, and returns what it was.
 pub fn Room.finish_job(edit self, person: Person) -> Chore? {
+  claim result == (old self).finished_chore(person)
+  claim if result is none { @has_logged(old self, []) }
+  claim if result is some(chore) and @bodies[person].tile.fixture() is some(fixture) {
+    @has_logged(old self, ending_of(chore, person, fixture))
+  }
+
   job = try @bodies[person].job
   if @now() < job.end { return none }
 
@@ -95,7 +109,11 @@ pub fn Room.finish_job(edit self, person: Person) -> Chore? {
   job.chore
 }
 
-pub fn Room.wash_plate(edit self) { @traces.wash(:plate) }
+pub fn Room.wash_plate(edit self) {
+  claim @has_logged(old self, [:wash(:plate)])
+
+  @traces.wash(:plate)
+}
 
 // Where there's only a handle, the food goes onto the plate by hand.
 fn what_meets_the_food(fixture: Fixture) -> Thing {
@@ -110,6 +128,44 @@ fn Room.touch(edit self, a: Thing, b: Thing) {
   proved require are_together(@bodies, a, b)
 
   @traces.touch(a, b)
+}
+
+pub spec fn Room.is_dirty(self, thing: Thing) -> Bool { carries(@traces.log, thing) }
+
+// Whether the log has gained just these actions since `before`.
+spec fn Room.has_logged(self, before: Room, actions: [Action]) -> Bool {
+  @traces.log
+    == before.traces.log + actions.map(action => Event { time: before.traces.now, action })
+}
+
+// What happens as a chore ends.
+spec fn ending_of(chore: Chore, person: Person, fixture: Fixture) -> [Action] {
+  match (chore, person, fixture.kind) {
+    (:wash_hands, _, _) => [:wash(:hands(person))]
+    (:scrub, _, _) => [:wash(:fixture(fixture))]
+    (:cook, :you, :fridge | :oven) => [:touch(:hands(:you), :plate)]
+    (:cook, :you, _) => [:touch(:fixture(fixture), :plate)]
+    else => []
+  }
+}
+
+// This person's chore, if they've spent its whole time on it.
+spec fn Room.finished_chore(self, person: Person) -> Chore? {
+  body = try @bodies.get(person)
+  job = try body.job
+  if job.end <= @traces.now { job.chore } else { none }
+}
+
+// Whether someone has spent the whole time that it takes to wash this thing. No chore washes a
+// plate.
+spec fn Room.has_been_washed(self, thing: Thing) -> Bool {
+  match thing {
+    :hands(person) => @finished_chore(person) == :wash_hands
+    :fixture(fixture) => any person, body in @bodies {
+      @finished_chore(person) == :scrub and body.tile.is_at(fixture)
+    }
+    :plate => false
+  }
 }
 
 // Whether `a` and `b` are on one tile, or one is a fixture and the other is right in front of it.

@@ -22,6 +22,16 @@ pub type Bodies = Map<Person, Body>
 
 // `film` has the bodies as they were at the end of each earlier tick, for the chef's replay.
 pub type Room { pub readonly traces: Traces, pub readonly bodies: Bodies, film: List<Bodies> = [] }
+  // Whatever anyone does, sesame only gets onto a thing that's in the same place as a dirty one.
+  claim every method {
+    every thing: Thing {
+      if not (old self).is_dirty(thing) and @is_dirty(thing) {
+        any source: Thing {
+          (old self).is_dirty(source) and are_together(@bodies, source, thing)
+        }
+      }
+    }
+  }
   // Whatever anyone does, a trace stays until someone has finished washing that very thing.
   claim every method except [wash_plate] {
     every thing: Thing {
@@ -59,11 +69,37 @@ pub fn Room.is_taken(self, fixture: Fixture) -> Bool {
 // brush and they both stumble.
 pub fn Room.walk(edit self, person: Person, direction: Direction, ticks: Size) {
   require @is_free(person)
+  spec target = (old @bodies)[person].tile.neighbor(direction)
+  claim @bodies[person].tile == if target.is_floor() { target } else { (old @bodies)[person].tile }
+  claim @has_logged(
+    old self,
+    if target.is_floor() { brushes(old @bodies, person, target, Person.all) } else { [] },
+  )
 
   tile = @bodies[person].tile.neighbor(direction)
   if not tile.is_floor() { return }
   @bodies[person] = Body { tile, free_at: @now() + ticks }
-  for other in Person.all {
+  for at, other in Person.all {
+    invariant @traces.now == old @traces.now
+    invariant every thing: Thing {
+      if (old self).is_dirty(thing) { @is_dirty(thing) }
+    }
+
+    invariant every thing: Thing {
+      if not (old self).is_dirty(thing) and @is_dirty(thing) {
+        carried_at(@bodies, thing) == tile and any source: Person {
+          (old self).is_dirty(:hands(source)) and @bodies.get(source)?.tile == tile
+        }
+      }
+    }
+
+    invariant every someone: Person {
+      @bodies.get(someone)?.tile
+        == if someone == person { tile } else { (old @bodies).get(someone)?.tile }
+    }
+
+    invariant @has_logged(old self, brushes(old @bodies, person, tile, Person.all[..at]))
+
     if other != person and @bodies.get(other)?.tile == tile {
       @touch(:hands(person), :hands(other))
       @stumble(person)
@@ -80,6 +116,11 @@ fn Room.stumble(edit self, person: Person) {
 // scrubbing is done with a long brush.
 pub fn Room.start_job(edit self, person: Person, chore: Chore) {
   require @is_free(person)
+  claim @bodies[person].job is some(job)
+    and job.chore == chore
+    and job.end == @traces.now + chore.ticks
+  claim @bodies[person].tile.fixture() is some(fixture)
+    and @has_logged(old self, beginning_of(chore, person, fixture))
 
   fixture = @fixture_for(person)
   if chore is :handle | :cook | :dry_hands { @touch(:hands(person), :fixture(fixture)) }
@@ -136,6 +177,18 @@ pub spec fn Room.is_dirty(self, thing: Thing) -> Bool { carries(@traces.log, thi
 spec fn Room.has_logged(self, before: Room, actions: [Action]) -> Bool {
   @traces.log
     == before.traces.log + actions.map(action => Event { time: before.traces.now, action })
+}
+
+// The touches when this person steps onto a tile.
+spec fn brushes(bodies: Bodies, person: Person, tile: Tile, people: [Person]) -> [Action] {
+  people
+    .filter(other => other != person and bodies.get(other)?.tile == tile)
+    .map(other => Action.touch(:hands(person), :hands(other)))
+}
+
+// What happens as a chore begins.
+spec fn beginning_of(chore: Chore, person: Person, fixture: Fixture) -> [Action] {
+  if chore is :wash_hands | :scrub { [] } else { [:touch(:hands(person), :fixture(fixture))] }
 }
 
 // What happens as a chore ends.

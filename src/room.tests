@@ -73,6 +73,25 @@ test "washing takes its whole time, and a dirty towel undoes it" {
   expect room.has_sesame(:hands(:ana))
 }
 
+test "a towel takes sesame from anyone's hands, and gives it to anyone's" {
+  (first, second) = each((Person.you, Person.ana), (:ana, :you))
+  var room = Room.new([(first, at_jar), (second, Tile { x: 0, y: 7 })])
+  room.work(first, :handle, :jar)
+  room.work(first, :dry_hands, :top_towel)
+  room.go(first, :top_sink)
+  expect not room.has_sesame(:hands(second))
+  room.work(second, :dry_hands, :top_towel)
+  expect room.traces.trail(:hands(second))?.size == 3
+}
+
+test "two cooks who collide brush hands, whichever of them was walking" {
+  var room = Room.new([(:ben, Tile { x: 6, y: 2 }), (:ana, at_jar)])
+  room.work(:ana, :handle, :jar)
+  (walker, direction) = each((Person.ben, Direction.down), (:ana, :up))
+  room.walk(walker, direction, 0)
+  expect room.has_sesame(:hands(:ben)) and not room.is_free(:ben) and not room.is_free(:ana)
+}
+
 test "scrubbing cleans the fixture, and leaves the hands as they were" {
   var room = after_the_jar()
   room.work(:ana, :handle, :tongs)

@@ -1,12 +1,12 @@
 // Plays whole nights at random, and holds what happened against the brief's own words. Nothing
-// here relies on the game's idea of what's dirty, or of what's within reach.
+// here relies on the game's idea of what's dirty, of what's within reach, or of what touches what.
 import random
-import ./floor { Direction, Fixture, Tile, step_toward }
+import ./floor { Direction, Fixture, Kind, Tile, step_toward }
 import ./kitchen { Command, Kitchen }
 import ./nights { Night }
-import ./room { Bodies }
+import ./room { Bodies, Chore, Room }
 import ./things { Person, Thing }
-import ./traces { Event, Link }
+import ./traces { Action, Event, Link }
 
 const jar: Thing = :fixture(:jar)
 
@@ -45,10 +45,88 @@ fn expect_unbroken(trail: [Link], log: [Event]) {
   expect next == trail.size and holder == :plate
 }
 
-type Audit { dirty: Set<Thing> = Set.of([jar]), events_seen: Size = 0 }
+fn fixture_by(tile: Tile) -> Fixture {
+  Fixture.all.first_where(fixture => fixture.x == tile.x and (fixture.y - tile.y).abs() == 1)
+    else panic("someone is working in an aisle")
+}
 
-fn Audit.catch_up(edit self, kitchen: Kitchen) {
+table ticks_for(chore: Chore) -> Int {
+  :handle     => 12
+  :cook       => 15
+  :wash_hands => 20
+  :dry_hands  => 5
+  :scrub      => 40
+}
+
+// An onlooker, who works out from what people are doing what must have been touched or washed.
+// `cooked` has the kinds of fixture that the food on the plate has been through.
+type Audit {
+  bodies: Bodies,
+  began_at: Map<Person, Int> = Map(),
+  cooked: List<Kind> = [],
+  dirty: Set<Thing> = Set.of([jar]),
+  events_seen: Size = 0,
+}
+
+// Returns what must have happened in the tick that has just ended. The player moves last.
+fn Audit.watch(edit self, room: Room) -> List<Action> {
+  var actions = List<Action>()
+  for person in [Person.ana, :ben, :kit, :gus, :you] {
+    before = @bodies.get(person) else continue
+    after = room.bodies[person]
+    @bodies[person] = after
+    if after.tile != before.tile {
+      expect (after.tile.x - before.tile.x).abs() + (after.tile.y - before.tile.y).abs() == 1
+      expect before.job is none and after.job is none
+      for other in Person.all {
+        if other != person and @bodies.get(other)?.tile == after.tile {
+          actions.push(:touch(:hands(person), :hands(other)))
+        }
+      }
+    }
+
+    match (before.job, after.job) {
+      (none, some(job)) => {
+        @began_at[person] = room.now()
+        actions.append(begin_chore(person, job.chore, fixture_by(after.tile)))
+      }
+      (some(job), none) => {
+        expect room.now() - @began_at[person] == ticks_for(job.chore)
+        actions.append(@end_chore(person, job.chore, fixture_by(after.tile)))
+      }
+      else => expect after.job == before.job
+    }
+  }
+
+  actions
+}
+
+fn begin_chore(person: Person, chore: Chore, fixture: Fixture) -> List<Action> {
+  if chore is :scrub {
+    expect person is :you | :gus
+    return []
+  }
+
+  expect (chore is :wash_hands) == (fixture.kind is :sink)
+  expect (chore is :dry_hands) == (fixture.kind is :towel)
+  if fixture.kind is :sink { [] } else { [:touch(:hands(person), :fixture(fixture))] }
+}
+
+fn Audit.end_chore(edit self, person: Person, chore: Chore, fixture: Fixture) -> List<Action> {
+  if chore is :scrub { return [:wash(:fixture(fixture))] }
+  if fixture.kind is :sink { return [:wash(:hands(person))] }
+  if person != :you or fixture.kind is :towel { return [] }
+
+  @cooked.push(fixture.kind)
+  is_by_hand = fixture is :top_fridge | :bottom_fridge | :oven
+  [:touch(if is_by_hand { :hands(:you) } else { :fixture(fixture) }, :plate)]
+}
+
+// Expects the log to have gained just these actions, and the sesame to be where they'd leave it.
+fn Audit.catch_up(edit self, kitchen: Kitchen, actions: [Action]) {
   room = kitchen.room
+  expect room.traces.log[@events_seen..].map(event => event.action) == actions
+  expect kitchen.steps_done == @cooked.size and @cooked == kitchen.night.recipe()[..@cooked.size]
   for event in room.traces.log[@events_seen..] {
     expect event.time == room.now()
     match event.action {
@@ -82,7 +160,8 @@ fn expect_washer(thing: Thing, bodies: Bodies) {
 // Usually follows the recipe, but wanders off to other fixtures and presses stray keys. Returns the
 // length of each rejected plate's trail.
 fn play_and_audit(night: Night, seed: Int) -> List<Int> {
-  var kitchen = Kitchen.new(night, seed), audit = Audit {}, rng = random.new(seed)
+  var kitchen = Kitchen.new(night, seed), rng = random.new(seed)
+  var audit = Audit { bodies: kitchen.room.bodies }
   var goal = Fixture.door, rejections = List<Int>()
   loop {
     if kitchen.room.is_free(:you) {
@@ -102,7 +181,8 @@ fn play_and_audit(night: Night, seed: Int) -> List<Int> {
     }
 
     outcome = kitchen.tick()
-    audit.catch_up(kitchen)
+    actions = audit.watch(kitchen.room)
+    audit.catch_up(kitchen, actions)
     match outcome else continue {
       :rejected(trail) => {
         expect audit.dirty.has(:plate)
@@ -113,7 +193,8 @@ fn play_and_audit(night: Night, seed: Int) -> List<Int> {
 
         rejections.push(trail.size)
         kitchen.remake()
-        audit.catch_up(kitchen)
+        audit.cooked.clear()
+        audit.catch_up(kitchen, [:wash(:plate)])
       }
       :served => {
         expect not audit.dirty.has(:plate) and kitchen.steps_done == night.recipe().size

@@ -14,6 +14,10 @@ pub type App {
   pub readonly has_quit: Bool = false,
   rng: Rng,
 }
+  // Whatever is pressed, the page that the player sees is true of the plate that they're holding.
+  claim if @page is :served { @kitchen.warrants(:served) }
+  claim if @page is :replay(replay) { @kitchen.warrants(:rejected(replay.trail)) }
+  claim if @page is :guest_left { @kitchen.warrants(:guest_left) }
 
 pub fn App.new(seed: i128) -> App {
   var rng = random.new(seed)
@@ -47,6 +51,8 @@ pub fn App.tick(edit self) {
 }
 
 fn App.conclude(edit self, outcome: Outcome) {
+  proved require @kitchen.warrants(outcome)
+
   match outcome {
     :served => {
       edit best = @best_stars.get_or_insert(@kitchen.night, 0)

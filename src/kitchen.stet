@@ -6,7 +6,7 @@ import ./floor { Direction, Fixture, Kind, Tile }
 import ./nights { Night }
 import ./room { Room, ticks_per_second }
 import ./things { Person, Thing }
-import ./traces { Link, carries, leads_to }
+import ./traces { Link, leads_to }
 
 const at_the_door = Tile { x: 5, y: 7 }
 const air_drying_ticks = 50
@@ -77,10 +77,7 @@ pub fn Kitchen.press(edit self, command: Command) {
 }
 
 pub fn Kitchen.tick(edit self) -> Outcome? {
-  claim if result is some(:served) { not carries(@room.traces.log, :plate) }
-  claim if result is some(:rejected(trail)) {
-    carries(@room.traces.log, :plate) and leads_to(@room.traces.log, trail, :plate)
-  }
+  claim if result is some(outcome) { @warrants(outcome) }
 
   claim if (old @room).is_dirty(:plate) { @room.is_dirty(:plate) }
 
@@ -95,8 +92,18 @@ pub fn Kitchen.tick(edit self) -> Outcome? {
   @move_player()
 }
 
+// Whether the night may end this way, as things are now.
+pub spec fn Kitchen.warrants(self, outcome: Outcome) -> Bool {
+  match outcome {
+    :served => not @room.is_dirty(:plate) and @steps_done >= @night.recipe().size
+    :rejected(trail) => @room.is_dirty(:plate) and leads_to(@room.traces.log, trail, :plate)
+    :guest_left => @room.traces.now == order_time + @night.patience * ticks_per_second
+  }
+}
+
 // Starts the order again on a washed plate. Every other trace stays where it is.
 pub fn Kitchen.remake(edit self) {
+  proved require @room.is_dirty(:plate)
   claim not @room.is_dirty(:plate) and @steps_done == 0
   claim every thing: Thing {
     if thing != :plate { @room.is_dirty(thing) == (old @room).is_dirty(thing) }
@@ -152,6 +159,8 @@ fn Kitchen.scrub(edit self, fixture: Fixture) {
 }
 
 fn Kitchen.present_plate(edit self) -> Outcome? {
+  claim (result is none) == (not @room.is_dirty(:plate) and @steps_done < @night.recipe().size)
+
   match chef.inspect(@room.traces, is_cooked: @next_step() is none) {
     :served => :served
     :rejected(trail) => :rejected(trail)

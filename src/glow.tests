@@ -16,6 +16,13 @@ test "a new trace glows for two and a half seconds, and touching it again doesn'
   expect glows(traces).is_empty()
 }
 
+test "the plate glows like anything else, whichever side of the touch it's on" {
+  var traces = Traces.new()
+  (a, b) = each((Thing.plate, sesame), (sesame, Thing.plate))
+  traces.touch(a, b)
+  expect glows(traces) == Map.of_pairs([(Thing.plate, Glow.trace(0))])
+}
+
 test "a wash looks the same whether or not it was needed" {
   var traces = Traces.new()
   if each(true, false) { traces.touch(ana, sesame) }

@@ -15,8 +15,12 @@ pub type Traces {
   trails: Map<Thing, List<Link>>,
 }
   claim every event in @log { event.time <= @now }
+  claim every i in 0..@log.size {
+    every j in i..@log.size { @log[i].time <= @log[j].time }
+  }
   claim every thing: Thing { @trails.has(thing) == carries(@log, thing) }
   claim every thing, trail in @trails { leads_to(@log, trail, thing) }
+  claim every thing, trail in @trails { trail.last()?.event == dirtied_at(@log, thing) }
 
 // The rule of the game: whether a thing has sesame on it after these events.
 pub spec fn carries(log: [Event], thing: Thing) -> Bool {
@@ -29,6 +33,17 @@ pub spec fn carries(log: [Event], thing: Thing) -> Bool {
       or (thing == a and carries(before, b))
       or (thing == b and carries(before, a))
   }
+}
+
+// The position of the event since which a thing has had sesame on it. The jar has none, and nor
+// has a thing that's clean.
+pub spec fn dirtied_at(log: [Event], thing: Thing) -> Int? {
+  claim if thing == sesame { result is none }
+  claim if result is some(at) { 0 <= at < log.size }
+
+  if log.is_empty() or not carries(log, thing) { return none }
+  before = log[..log.size - 1]
+  if carries(before, thing) { dirtied_at(before, thing) } else { before.size }
 }
 
 // Whether these touches form an unbroken chain, in time order, from the sesame to this thing.
@@ -56,7 +71,7 @@ spec fn follows(log: [Event], earlier: Link, later: Link) -> Bool {
     and is_unwashed(log, earlier.to, earlier.event, later.event)
 }
 
-spec fn is_unwashed(log: [Event], thing: Thing, start: Int, end: Int) -> Bool {
+pub spec fn is_unwashed(log: [Event], thing: Thing, start: Int, end: Int) -> Bool {
   every i in 0..log.size {
     if start < i < end { log[i].action != :wash(thing) }
   }
@@ -96,6 +111,7 @@ pub fn Traces.tick(edit self) {
 pub fn Traces.trail(self, thing: Thing) -> List<Link>? {
   claim (result is not none) == carries(@log, thing)
   claim if result is some(trail) { leads_to(@log, trail, thing) }
+  claim result?.last()?.event == dirtied_at(@log, thing)
 
   trail = try @trails.get(thing)
   trail

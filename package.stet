@@ -5,5 +5,7 @@ limits src/main.stet
   may run nothing
   only src/room may use src/traces.Traces.touch
   only src/room may use src/traces.Traces.wash
+  only src/chef, src/glow may use src/traces.Traces.trail
+  only src/kitchen may use src/chef.inspect
   only src/kitchen may use src/room.Room.wash_plate
   only src/app may use src/kitchen.Kitchen.remake

@@ -1,9 +1,9 @@
 // Plays whole nights at random, and holds what happened against the brief's own words. Nothing
 // here relies on the game's idea of what's dirty, of what's within reach, or of what touches what.
-import random
-import ./floor { Direction, Fixture, Kind, Tile, step_toward }
-import ./kitchen { Command, Kitchen }
+import ./floor { Fixture, Kind, Tile }
+import ./kitchen { Kitchen }
 import ./nights { Night }
+import ./play { Wanderer }
 import ./room { Bodies, Chore, Room }
 import ./things { Person, Thing }
 import ./traces { Action, Event, Link }
@@ -157,29 +157,13 @@ fn expect_washer(thing: Thing, bodies: Bodies) {
   }
 }
 
-// Usually follows the recipe, but wanders off to other fixtures and presses stray keys. Returns the
-// length of each rejected plate's trail.
+// Returns the length of each rejected plate's trail.
 fn play_and_audit(night: Night, seed: Int) -> List<Int> {
-  var kitchen = Kitchen.new(night, seed), rng = random.new(seed)
+  var kitchen = Kitchen.new(night, seed), player = Wanderer.new(seed)
   var audit = Audit { bodies: kitchen.room.bodies }
-  var goal = Fixture.door, rejections = List<Int>()
+  var rejections = List<Int>()
   loop {
-    if kitchen.room.is_free(:you) {
-      direction = step_toward(kitchen.room.bodies[:you].tile, goal)
-      if direction is some(step) {
-        kitchen.press(:walk(if rng.chance(0.1) { Direction.all[rng.below(4)] } else { step }))
-      } else {
-        kitchen.press(if rng.chance(0.1) { Command.scrub } else { :use })
-        goals: List<Fixture> = if rng.chance(0.3) {
-          Fixture.all
-        } else {
-          (kitchen.next_step() else :door).fixtures()
-        }
-
-        goal = goals[rng.below(goals.size)]
-      }
-    }
-
+    if player.choose(kitchen) is some(command) { kitchen.press(command) }
     outcome = kitchen.tick()
     actions = audit.watch(kitchen.room)
     audit.catch_up(kitchen, actions)

@@ -4,6 +4,7 @@ import ./floor { Fixture, Kind }
 import ./glow { Glow }
 import ./kitchen { Kitchen }
 import ./layout
+import ./nights { Night }
 import ./room { ticks_per_second }
 import ./scene { Scene }
 import ./styles
@@ -23,7 +24,7 @@ pub fn draw(edit frame: Frame, kitchen: Kitchen) {
     wanted: if kitchen.ticks_until_order() == 0 { wanted } else { none },
   })
 
-  draw_ticket(edit frame, kitchen)
+  draw_ticket(edit frame, kitchen.night, kitchen.steps_done, kitchen.remakes)
   draw_glow_list(edit frame, glows)
   draw_clock(edit frame, kitchen)
   (message, style) = status(kitchen)
@@ -36,29 +37,42 @@ pub fn draw(edit frame: Frame, kitchen: Kitchen) {
   ])
 }
 
+// Nothing calls this. It proves that the page tells of the traces only by their glows: two kitchens
+// that glow alike are drawn alike, cell for cell, whatever is dirty in each.
+pub fn hides_faded_traces(frame: Frame, one: Kitchen, other: Kitchen) -> ProofOnly<Bool> {
+  proved require one.differs_only_in_traces(other)
+  proved require identical(glow.glows(one.room.traces), glow.glows(other.room.traces))
+  claim result
+
+  var first = copy frame, second = copy frame
+  draw(edit first, one)
+  draw(edit second, other)
+  proof_only(identical(first, second))
+}
+
 // Shows the kitchen and the ticket before anyone moves, so that the player can plan a route.
 pub fn draw_briefing(edit frame: Frame, kitchen: Kitchen) {
   night = kitchen.night
   layout.put_scene(edit frame, Scene { time: 0, bodies: kitchen.room.bodies, glows: Map() })
-  draw_ticket(edit frame, kitchen)
+  draw_ticket(edit frame, kitchen.night, kitchen.steps_done, kitchen.remakes)
   frame.put(1, layout.message_row, words.briefing(night), styles.heading)
   terms = "The guest will wait {night.patience}s. Serve within {night.par}s for every star."
   frame.put(1, layout.message_row + 1, terms, styles.plain)
   layout.put_keys(edit frame, [("Enter", "start"), ("Q", "quit")])
 }
 
-fn draw_ticket(edit frame: Frame, kitchen: Kitchen) {
+fn draw_ticket(edit frame: Frame, night: Night, steps_done: Size, remakes: Size) {
   paper = styles.paint(16, 254)
-  remake = if kitchen.remakes > 0 { "  take {kitchen.remakes + 1}" } else { "" }
+  remake = if remakes > 0 { "  take {remakes + 1}" } else { "" }
   var lines: List<(Text, Style)> = [
     (" NO SESAME!{remake}", styles.alarm),
-    (" {kitchen.night.dish}", Style { ..paper, bold: true }),
+    (" {night.dish}", Style { ..paper, bold: true }),
   ]
-  for step, kind in kitchen.night.recipe() + [Kind.door] {
+  for step, kind in night.recipe() + [Kind.door] {
     lines.push(
-      if step < kitchen.steps_done {
+      if step < steps_done {
         (" ✓ {words.task(kind)}", styles.paint(244, 254))
-      } else if step == kitchen.steps_done {
+      } else if step == steps_done {
         (" ▸ {words.task(kind)}", styles.paint(231, 28, bold: true))
       } else {
         ("   {words.task(kind)}", paper)

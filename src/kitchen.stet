@@ -101,6 +101,13 @@ pub spec fn Kitchen.warrants(self, outcome: Outcome) -> Bool {
   }
 }
 
+// Whether two kitchens are the same in everything but the record of touches and washes.
+pub spec fn Kitchen.differs_only_in_traces(self, other: Kitchen) -> Bool {
+  identical(other, Kitchen { ..self, room: other.room })
+    and identical(@room.bodies, other.room.bodies)
+    and @room.traces.now == other.room.traces.now
+}
+
 // Starts the order again on a washed plate. Every other trace stays where it is.
 pub fn Kitchen.remake(edit self) {
   proved require @room.is_dirty(:plate)

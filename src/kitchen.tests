@@ -1,4 +1,5 @@
-import ./play { perform, perform_at, wait }
+import ./floor { step_toward }
+import ./play { Wanderer, perform, perform_at, wait }
 
 // Monday's salad, which has just been ordered, with the kitchen to yourself.
 fn alone() -> Kitchen {
@@ -120,4 +121,47 @@ test "a spoiled order is remade on a clean plate, in the same dirty kitchen" {
   expect kitchen.room.traces.trail(:plate) is none
   expect kitchen.room.traces.trail(:hands(:you)) is not none
   expect kitchen.room.traces.trail(:fixture(fridge)) is not none
+}
+
+// Before the cooks begin, you go to the jar and then handle every fixture. So afterward either all
+// of them are dirty, or none is.
+fn handled_everything(night: Night, seed: Int, dips_into_jar: Bool) -> Kitchen {
+  var kitchen = Kitchen.new(night, seed)
+  edit room = kitchen.room
+  for fixture in [Fixture.jar] + Fixture.all.filter(other => other.kind.can_be_scrubbed()) {
+    while step_toward(room.bodies[:you].tile, fixture) is some(direction) {
+      while not room.is_free(:you) { room.tick() }
+      room.walk(:you, direction, 0)
+    }
+
+    if fixture != :jar or dips_into_jar { room.start_job(:you, :handle) }
+    for _ in 0..12 { room.tick() }
+    _ = room.finish_job(:you)
+  }
+
+  kitchen
+}
+
+test "only the chef acts any differently in a dirty kitchen" (night: Night, seed: Int) {
+  var clean = handled_everything(night, seed, dips_into_jar: false)
+  var dirty = handled_everything(night, seed, dips_into_jar: true)
+  expect clean.room.traces.trail(:fixture(:oven)) is none
+  expect dirty.room.traces.trail(:fixture(:oven)) is not none
+
+  var player = Wanderer.new(seed)
+  loop {
+    is_at_door = clean.room.bodies[:you].tile.is_at(:door)
+    if player.choose(clean) is some(command) and not (is_at_door and command is :use) {
+      clean.press(command)
+      dirty.press(command)
+    }
+
+    outcome = clean.tick()
+    expect dirty.tick() == outcome and dirty.room.bodies == clean.room.bodies
+    expect dirty.notice() == clean.notice() and dirty.steps_done == clean.steps_done
+    expect dirty.wet_ticks_left() == clean.wet_ticks_left()
+    if outcome is not none { break }
+  }
+
+  expect dirty.room.traces.log[1..] == clean.room.traces.log  // The first touch was the jar's.
 }

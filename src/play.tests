@@ -1,5 +1,6 @@
 // Helpers that play the game through its commands, as a person would.
-import ./floor { Fixture, step_toward }
+import random { Rng }
+import ./floor { Direction, Fixture, step_toward }
 import ./kitchen { Command, Kitchen, Outcome }
 
 // Gives one command, and runs the kitchen until it's been carried out. A person taps about five
@@ -26,4 +27,27 @@ pub fn perform_at(edit kitchen: Kitchen, goal: Fixture, command: Command) -> Out
 
 pub fn wait(edit kitchen: Kitchen, ticks: Int) {
   for _ in 0..ticks { expect kitchen.tick() is none }
+}
+
+// Usually follows the recipe, but wanders off to other fixtures and presses stray keys.
+pub type Wanderer { rng: Rng, goal: Fixture = :door }
+
+pub fn Wanderer.new(seed: Int) -> Wanderer { Wanderer { rng: random.new(seed) } }
+
+// Returns the command to give before the next tick, if there is one.
+pub fn Wanderer.choose(edit self, kitchen: Kitchen) -> Command? {
+  if not kitchen.room.is_free(:you) { return none }
+  if step_toward(kitchen.room.bodies[:you].tile, @goal) is some(step) {
+    return :walk(if @rng.chance(0.1) { Direction.all[@rng.below(4)] } else { step })
+  }
+
+  command = if @rng.chance(0.1) { Command.scrub } else { :use }
+  goals: List<Fixture> = if @rng.chance(0.3) {
+    Fixture.all
+  } else {
+    (kitchen.next_step() else :door).fixtures()
+  }
+
+  @goal = goals[@rng.below(goals.size)]
+  command
 }

@@ -29,7 +29,7 @@ fn Game.press(edit self, keys: Str) {
 
 fn Game.tile(self) -> Tile { @app.kitchen.room.bodies[:you].tile }
 
-fn Game.use(edit self, goal: Fixture) {
+fn Game.walk_to(edit self, goal: Fixture) {
   while step_toward(@tile(), goal) is some(direction) {
     @press(match direction {
       :left => "a"
@@ -40,7 +40,10 @@ fn Game.use(edit self, goal: Fixture) {
 
     @wait(3)
   }
+}
 
+fn Game.use(edit self, goal: Fixture) {
+  @walk_to(goal)
   @press(" ")
   @wait(if goal is :door { 1 } else { 22 })
 }
@@ -59,6 +62,15 @@ test "a trace shows while it's new, and then there's no sign of it" {
   game.wait(20)
   expect game.app.kitchen.room.traces.trail(:hands(:ana)) is not none
   expect not game.screen().replace("(∴∴∴)", "").contains("∴")
+}
+
+test "a faded trace doesn't change the hint at a fixture" {
+  var game = Game.new()
+  game.wait(200)
+  (station, is_dirty) = each((Fixture.top_board, true), (Fixture.tongs, false))
+  game.walk_to(station)
+  expect (game.app.kitchen.room.traces.trail(:fixture(station)) is not none) == is_dirty
+  expect game.screen().lines()[layout.message_row + 1].trim() == "E: scrub the {station.title}"
 }
 
 test "the ticket and the clock follow the cooking" {

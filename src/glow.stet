@@ -19,15 +19,26 @@ pub fn glows(traces: Traces) -> Map<Thing, Glow> {
 
     event = traces.log[position]
     age = traces.now - event.time
+    prove 0 <= age < glow_ticks
     match event.action {
-      :wash(thing) => if age < suds_ticks { found[thing] = :suds }
+      :wash(thing) => if age < suds_ticks { put_last(edit found, thing, :suds) }
       :touch(a, b) => for thing in [a, b] {
-        if arrival(traces, thing) == position { found[thing] = :trace(age) }
+        if arrival(traces, thing) == position { put_last(edit found, thing, :trace(age)) }
       }
     }
   }
 
   found
+}
+
+// A Map would leave a thing that's already glowing where it was in the order.
+fn put_last(edit found: Map<Thing, Glow>, thing: Thing, glow: Glow) {
+  claim every other: Thing {
+    found.get(other) == if other == thing { glow } else { (old found).get(other) }
+  }
+
+  found.retain((other, _) => other != thing)
+  found[thing] = glow
 }
 
 // Returns the position in the log of the touch that left the trace that's on this thing.

@@ -35,6 +35,14 @@ test "a wash looks the same whether or not it was needed" {
   expect glows(traces).is_empty()
 }
 
+test "a trace on something that was just washed is the newest glow" {
+  var traces = Traces.new()
+  traces.wash(ana)
+  traces.touch(:hands(:ben), sesame)
+  traces.touch(ana, :hands(:ben))
+  expect glows(traces).keys() == [:hands(:ben), ana]
+}
+
 test "someone who watches only the glows always knows just what's dirty" {
   var kitchen = Kitchen.new(:friday, each(0..10)), remembered = Set.of([sesame])
   things = Person.all.map(person => Thing.hands(person))

@@ -13,6 +13,7 @@ pub data Scene { time: Size, bodies: Bodies, glows: Map<Thing, Glow>, wanted: Ki
 const tile_columns = 4
 const tile_rows = 2
 const fixture_columns = 7
+const person_columns = 3
 
 // There's a wall on each side of the floor.
 pub const columns = floor.width * tile_columns + 2
@@ -61,11 +62,7 @@ pub fn Scene.draw(self) -> Frame {
   }
 
   for fixture in Fixture.all { @draw_fixture(edit frame, fixture) }
-
-  // The player is drawn last, so as never to be hidden.
-  for person in reverse Person.all {
-    if @bodies.get(person) is some(body) { @draw_person(edit frame, person, body) }
-  }
+  for person, body in @bodies { @draw_person(edit frame, person, body) }
 
   frame
 }
@@ -89,8 +86,7 @@ fn Scene.draw_fixture(self, edit frame: Frame, fixture: Fixture) {
 }
 
 fn Scene.draw_person(self, edit frame: Frame, person: Person, body: Body) {
-  (left, row) = corner(body.tile)
-  column = left + @elbow_room(person, body.tile)
+  (column, row) = (@column_of(person), corner(body.tile).1)
   frame.put(column, row, person.title, paint(16, apron(person), bold: true))
 
   is_stirring = body.job is not none and @time / 2 % 2 == 0
@@ -103,14 +99,28 @@ fn Scene.draw_person(self, edit frame: Frame, person: Person, body: Body) {
   }
 }
 
-// How far sideways to draw someone, so that everyone who shares a tile can be seen.
-fn Scene.elbow_room(self, person: Person, tile: Tile) -> Int {
+// Where to draw someone. A crowd is wider than its tile, so the others in that row make room, and
+// nobody's hands are ever hidden.
+fn Scene.column_of(self, person: Person) -> Int {
+  y = @bodies[person].tile.y
+  in_row = Person.all.filter(other => @bodies.get(other)?.tile.y == y)
+  var first_free = 0
+  for place, other in in_row.sorted_by(other => @bodies[other].tile.x) {
+    last_possible = columns - person_columns * (in_row.size - place)
+    column = @column_in_crowd(other).clamp(first_free, last_possible)
+    if other == person { return column }
+    first_free = column + person_columns
+  }
+
+  panic("a person is in their own row")
+}
+
+// People who share a tile stand side by side, around its middle.
+fn Scene.column_in_crowd(self, person: Person) -> Int {
+  tile = @bodies[person].tile
   crowd = Person.all.filter(other => @bodies.get(other)?.tile == tile)
   place = crowd.find(person) else panic("a person is on their own tile")
-  span = 3 * crowd.size
-  left = corner(tile).0
-  start = (left - (span - 3) / 2).clamp(0, columns - span)
-  start - left + 3 * place
+  corner(tile).0 - person_columns * (crowd.size - 1) / 2 + person_columns * place
 }
 
 // A glow changes the characters as well as the color, so the game can be played without color.

@@ -38,6 +38,19 @@ test "everyone on one tile can be seen, even against a wall" {
     .contains("YouAnaBenKitGus")
 }
 
+test "a crowd doesn't hide its neighbors, or the trace on anyone's hands" {
+  left = each(0, 5, 10)
+  people = Person.all.map(person => (person, Tile { x: left + each(0..3), y: 2 }))
+  glowing = Person.all.map(person => (Thing.hands(person), Glow.trace(0)))
+  lines = Scene.of(people, glowing).draw().text().lines().map(line => copy line)
+  expect Person.all.all(person => lines[4].contains(person.title)) and lines[5].count("∴") == 14
+  for (person, tile) in people {
+    for (other, _) in people.filter(((_, farther)) => farther.x > tile.x) {
+      expect lines[4].cut_text(person.title).1?.contains(other.title) == true
+    }
+  }
+}
+
 test "your hands and the plate glow separately" {
   (thing, shown) = each((Thing.plate, "╰∴╯"), (:hands(:you), "∴●∴"))
   expect Scene.of([(:you, Tile { x: 1, y: 2 })], [(thing, :trace(0))]).draw().text().contains(shown)

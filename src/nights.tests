@@ -20,6 +20,11 @@ test "a player who remembers always serves the dish, mostly for every star" {
   expect not stars.has(0) and stars.count(earned => earned == 3) > seeds / 2
 }
 
+test "a player who remembers serves the dish in time, whatever the cooks' habits" (seed: u64) {
+  var kitchen = Kitchen.new(each(Night.all), seed)
+  expect Bot.attentive.play(edit kitchen) == :served
+}
+
 test "scrubbing everything instead of remembering never earns every star" {
   expect not stars_earned(:anxious, each(Night.all)).has(3)
 }

@@ -1,4 +1,5 @@
 import ./bots { Bot }
+import ./traces { Event }
 
 fn at_first_briefing() -> App {
   var app = App.new(1)
@@ -41,4 +42,33 @@ test "a night that's lost is played again, in a fresh kitchen" {
   expect app.page is :guest_left and app.best_stars.is_empty()
   app.handle(:confirm)
   expect app.page is :briefing and app.kitchen.night == :monday and app.kitchen.room.now() == 0
+}
+
+// Plays Monday five times without moving, and returns all that the cooks did in each try.
+fn five_tries(seed: Int) -> List<List<Event>> {
+  var app = App.new(seed), logs = List<List<Event>>()
+  app.handle(:confirm)
+  for _ in 0..5 {
+    expect app.kitchen.room.traces.log.is_empty()
+    app.handle(:confirm)
+    while app.page is :cooking { app.tick() }
+    logs.push(app.kitchen.room.traces.log)
+    app.handle(:retry)
+  }
+
+  logs
+}
+
+test "every try has new habits, which only the same seed repeats" {
+  logs = five_tries(7)
+  expect logs.all(log => logs.count(other => other == log) == 1)
+  expect five_tries(7) == logs and five_tries(8) != logs
+}
+
+test "keys that are pressed during a pause do nothing afterward" {
+  var app = at_first_briefing()
+  start = app.kitchen.room.bodies[:you].tile
+  for input in [Input.confirm, :pause, :play(:walk(:up)), :retry, :pause] { app.handle(input) }
+  app.tick()
+  expect app.page is :cooking and app.kitchen.room.bodies[:you].tile == start
 }

@@ -27,6 +27,29 @@ test "Ana takes sesame from the jar to a board, a fridge and a towel, and then w
   expect shift.room.traces.trail(:hands(:ana)) is none
 }
 
+test "a cook uses the other of a pair about one time in five" {
+  var rng = random.new(1), strayed = 0
+  var cook = Cook.new(:porter, 3, edit rng)
+  for _ in 0..7000 {
+    cook.choose_next_goal(edit rng)
+    expect cook.goal.kind == cook.role.routine[cook.part]
+    if cook.goal != cook.habits[cook.part] { strayed += 1 }
+  }
+
+  // Four of the porter's seven stops are at a pair.
+  expect 720 <= strayed <= 880
+}
+
+test "cooks queue for a fixture, and never share one" {
+  var shift = Shift.new(Role.all, at_door, each(0..5))
+  for _ in 0..900 {
+    shift.run(1)
+    for fixture in Fixture.all {
+      expect shift.room.bodies.count((_, body) => body.tile.is_at(fixture)) <= 1
+    }
+  }
+}
+
 test "the porter only washes" {
   var shift = Shift.new([:porter], at_door, 1)
   shift.run(600)

@@ -59,6 +59,32 @@ test "wet hands can't cook until they've dried in the air" {
   expect kitchen.steps_done == 1
 }
 
+test "hands stay wet for just five seconds, at any kind of station" {
+  step = each(0..Night.friday.recipe().size)
+  station = Night.friday.recipe()[step].fixtures()[0]
+  var kitchen = Kitchen { ..alone(), night: :friday, steps_done: step }
+  kitchen.use_each([:top_sink])
+  dry_at = kitchen.room.now() + 50
+  kitchen.use_each([station])
+  expect kitchen.notice() == :wet_hands
+
+  is_early = each(true, false)
+  wait(edit kitchen, dry_at - kitchen.room.now() - if is_early { 2 } else { 1 })
+  kitchen.use_each([station])
+  expect kitchen.steps_done == if is_early { step } else { step + 1 }
+}
+
+test "you can wash and scrub before the order comes in" {
+  (fixture, command, washed) = each(
+    (Fixture.bottom_sink, Command.use, Thing.hands(:you)),
+    (:bottom_towel, :scrub, :fixture(:bottom_towel)),
+    (:bottom_pan, :scrub, :fixture(:bottom_pan)),
+  )
+  var kitchen = Kitchen { ..Kitchen.new(:monday, 0), cooks: [] }
+  expect perform_at(edit kitchen, fixture, command) is none and kitchen.ticks_until_order() > 0
+  expect kitchen.room.traces.log.map(event => event.action) == [:wash(washed)]
+}
+
 test "a towel dries them at once" {
   var kitchen = alone()
   kitchen.use_each([:bottom_sink, :bottom_towel])
@@ -116,7 +142,9 @@ test "a spoiled order is remade on a clean plate, in the same dirty kitchen" {
   expect perform_at(edit kitchen, :door, :use) is some(:rejected(_))
 
   ticks_left = kitchen.ticks_left()
+  kitchen.press(:walk(:up))
   kitchen.remake()
+  expect kitchen.waiting_commands.is_empty()
   expect kitchen.steps_done == 0 and kitchen.remakes == 1 and kitchen.ticks_left() == ticks_left
   expect kitchen.room.traces.trail(:plate) is none
   expect kitchen.room.traces.trail(:hands(:you)) is not none

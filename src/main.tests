@@ -35,3 +35,19 @@ test "it says so if there's no terminal" {
   Terminal.attached = false
   expect main() == 1 and Log.lines.any(line => line.contains("can't use the terminal"))
 }
+
+test "--seed repeats what the cooks do" {
+  run_as_written()
+  Env.trusts_arguments = true
+  var drawn = List<List<u8>>()
+  for seed in ["7", "7", "8"] {
+    Env.arguments = ["--seed", seed]
+    Stdout.out.clear()
+    Stdin.after(1s, "\r\r")
+    Stdin.after(30s, "qq")
+    expect main() == 0
+    drawn.push(Stdout.out)
+  }
+
+  expect drawn[0] == drawn[1] and drawn[0] != drawn[2]
+}

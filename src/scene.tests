@@ -55,3 +55,15 @@ test "your hands and the plate glow separately" {
   (thing, shown) = each((Thing.plate, "╰∴╯"), (:hands(:you), "∴●∴"))
   expect Scene.of([(:you, Tile { x: 1, y: 2 })], [(thing, :trace(0))]).draw().text().contains(shown)
 }
+
+test "a trace is dark on amber for as long as it glows" {
+  thing = each(Thing.plate, Thing.hands(:you), Thing.fixture(:oven))
+  frame = Scene.of([(:you, Tile { x: 1, y: 2 })], [(thing, :trace(each(0..25)))]).draw()
+  marks =
+    frame.runs().flat_map(row => row).filter(run => run.text.replace("(∴∴∴)", "").contains("∴"))
+  expect not marks.is_empty()
+  for mark in marks {
+    expect mark.style.color == :numbered(16)
+    expect mark.style.background is :numbered(226 | 220 | 214 | 172 | 130)
+  }
+}

@@ -100,6 +100,17 @@ test "washing shows its progress, and leaves wet hands" {
   expect game.screen().contains("Washing your hands ━━━━━━━━━━··········")
 }
 
+test "E scrubs a trace away" {
+  var game = Game.new()
+  game.wait(200)
+  game.walk_to(:top_board)
+  expect game.app.kitchen.room.traces.trail(:fixture(:top_board)) is not none
+  game.press(each("e", "E"))
+  game.wait(41)
+  expect game.app.kitchen.room.traces.trail(:fixture(:top_board)) is none
+  expect game.screen().contains("° top board")
+}
+
 test "the game waits while the terminal is too small" {
   var game = Game.new(each((79, 24), (80, 23), (1, 1)))
   game.wait(20)
@@ -139,13 +150,14 @@ test "the chef replays a spoiled plate's touches while the clock waits, and then
   expect game.screen().contains("take 2") and game.screen().contains("▸ Fetch from a fridge")
 }
 
-test "a clean salad earns its stars, and leads on to Tuesday" {
+test "a clean salad earns its stars, and leads on to Tuesday or another try" {
   var game = Game.new()
   game.wait(100)
   for fixture in [Fixture.bottom_fridge, :bottom_board, :tongs, :door] { game.use(fixture) }
   expect game.screen().contains("Garden salad, served clean in 13s  ★★★")
-  game.press("\r")
-  expect game.screen().contains("Tuesday") and game.screen().contains("Pour with the ladle")
+  (key, night, step) = each(("\r", "Tuesday", "Pour with the ladle"), ("r", "Monday", "Dress with"))
+  game.press(key)
+  expect game.screen().contains(night) and game.screen().contains(step)
 }
 
 test "the guest goes home if nothing is served" {

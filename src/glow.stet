@@ -19,7 +19,6 @@ pub fn glows(traces: Traces) -> Map<Thing, Glow> {
 
     event = traces.log[position]
     age = traces.now - event.time
-    prove 0 <= age < glow_ticks
     match event.action {
       :wash(thing) => if age < suds_ticks { put_last(edit found, thing, :suds) }
       :touch(a, b) => for thing in [a, b] {

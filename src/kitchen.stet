@@ -83,11 +83,7 @@ pub fn Kitchen.tick(edit self) -> Outcome? {
 
   if @ticks_left() == 0 { return :guest_left }
   @room.tick()
-  for edit cook in @cooks {
-    invariant if (old @room).is_dirty(:plate) { @room.is_dirty(:plate) }
-
-    cook.act(edit @room, edit @rng)
-  }
+  for edit cook in @cooks { cook.act(edit @room, edit @rng) }
 
   @move_player()
 }

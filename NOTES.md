@@ -19,6 +19,8 @@
 
 ## Other rules that a player would notice
 - Sesame passes both ways in a touch. A thing that's already dirty doesn't glow again.
+- The "Just now" list names the five newest glows, with the newest last.
+- People who share a tile are drawn side by side, and others in that row shift to make room.
 - A cooking step puts your hands on the station. Then the tool touches the food, or at a fridge or
   the oven, your hands do. A job can't be abandoned once it has begun.
 - Two people who step onto one tile brush hands, and stumble. That goes for two cooks as well.

@@ -21,22 +21,58 @@ than the last, and quick service earns stars.
 | Q | Quit. In the middle of a night, press it twice |
 
 ## What's proved
-The game keeps a log of every touch and wash. For any such log:
+The game keeps a log of every touch and wash, and the proofs work outward from it.
+
+**The log** (src/traces.stet, src/chef.stet)
 - A thing has sesame on it exactly when it has touched something that had some, and hasn't been
-  washed since. The jar always has some (src/traces.stet).
+  washed since. The jar always has some.
 - The chef rejects every plate that has sesame on it, and never a clean one. A clean plate that's
-  fully cooked is accepted (src/chef.stet).
+  fully cooked is accepted.
 - Every rejection comes with an unbroken list of touches from the jar to the plate. They're all in
   the log, they're in time order, and nothing was washed between getting the trace and passing it
   on. No such list exists for a plate that's served.
-- Two things are made to touch only if they're on one tile, or one is a fixture and the other is
-  right in front of it (`Room.touch` in src/room.stet).
+
+**What goes into the log** (src/room.stet)
+- A step, the start of a chore and the end of one each log just the touches and washes that they
+  should, with none left out. So anyone's hands touch the towel that dries them, anyone who steps
+  onto another's tile brushes hands with them, and washing your hands washes nothing else.
+- Nothing that anyone does puts sesame on a thing, unless a dirty thing is on the same tile, or one
+  is a fixture and the other is right in front of it.
+- Nothing that anyone does takes a trace away, except finishing the washing of that very thing. The
+  plate is washed apart from that, when the order is remade.
+
+**The end of a try** (src/kitchen.stet, src/app.stet)
+- A spoiled plate stays spoiled until the dish is started again from its first step. Only a spoiled
+  plate is remade, and that leaves every other trace where it is.
+- Whatever is pressed, the game shows a dish as served only if it's clean and every step is done.
+  It starts a replay only for a spoiled plate, with an unbroken list of touches for it. The guest
+  leaves only when their patience has run out.
+
+**What you can see** (src/glow.stet, src/cooking_page.stet)
+- Every thing, the plate included, counts as glowing for a fixed time from the touch that dirtied
+  it, unless it's washed sooner. Otherwise it has no glow, or has suds after a wash, needed or not.
+- The cooking page tells of traces only through that list of glows. If two kitchens have the same
+  list and differ only in their logs, they're drawn alike, cell for cell.
+
+The proofs take the floor plan, the recipes, the times and what counts as "in front of" as the code
+gives them. They don't rule out a panic.
 
 ## What's only tested
-- That each action logs the touches and washes that it should, that the plate reaches the chef, and
-  that the replay shows the chef's list. Random nights are also checked against a separate model of
-  contact (src/audit.tests).
-- That every new trace glows, and doesn't show once it has faded.
+- That each key leads to the right action, and each fixture to the right chore, so that hands are
+  washed only at a sink and Space at the door reaches the chef. Over random nights, an onlooker with
+  its own rules of contact and its own times has to arrive at the same log (src/audit.tests).
+- That the glows reach the screen, for 2.5 seconds and with the newest last in the list. Over random
+  nights, someone who reads only the screen has to know just what's dirty.
+- That the cooks, the chores and the refusals are the same in a clean kitchen as in a dirty one.
+- That the replay draws every touch in the chef's list, with everyone where they stood at the time,
+  and with no other trace showing.
 - That the game is fair. A bot that remembers everything serves every dish in time, a careless one
   is often caught, and one that scrubs everything never gets three stars.
-- The cooks' routines, the keys and the screen.
+- The cooks' routines, the stars, the pause and the other pages.
+
+## What's checked in other ways
+- The limits in package.stet let only the room log a touch or a wash, and only the chef and the
+  glows ask for a thing's trail. The compiler enforces them.
+- As the game runs, it checks that someone who starts a step or a chore isn't busy, that chores are
+  done at a fixture, that the jar isn't washed, and that a replay has a touch to show. It panics if
+  one of those fails.

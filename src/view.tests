@@ -184,6 +184,28 @@ test "it takes two presses of Q to leave in the middle of a night" {
   expect game.session.has_quit()
 }
 
+test "it takes two presses of Q to leave a replay too" {
+  var game = Game.new()
+  game.get_rejected()
+  game.press("q")
+  expect not game.session.has_quit()
+  game.press("q")
+  expect game.session.has_quit()
+}
+
+test "a replay can be paused, and carries on where it was" {
+  var game = Game.new()
+  game.get_rejected()
+  game.wait(25)
+  shown = game.screen()
+  expect shown.contains("REJECTED")
+  game.press(each("p", "q", "?", "\x1b"))
+  game.wait(50)
+  expect game.screen().contains("paused")
+  game.press(each("\r", "p"))
+  expect game.screen() == shown
+}
+
 test "the game keeps drawing, whatever is pressed" {
   set_time_limit(120s)
   var rng = random.new(each(0..3)), app = App.new(rng.next()), pages = Set<Text>()

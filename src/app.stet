@@ -25,6 +25,12 @@ pub fn App.new(seed: i128) -> App {
 }
 
 pub fn App.handle(edit self, input: Input) {
+  // One stray key can't throw a night away. Only quitting ends the game, and only from a pause or
+  // between tries.
+  claim if @has_quit and not old @has_quit {
+    input is :quit and (old @page) is :paused | :welcome | :briefing | :served | :guest_left
+  }
+
   match (@page, input) {
     // The key for quitting is among the keys for walking, so at first it only pauses.
     (:cooking, :pause | :quit) => @page = :paused

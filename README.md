@@ -16,7 +16,7 @@ than the last, and quick service earns stars.
 | Space | Use what's just above or below you: cook, wash your hands, dry them, or show the chef |
 | E | Scrub a station or a towel |
 | Enter | Go on to the next page |
-| P, Esc or ? | Pause, and show how to play |
+| P, Esc or ? | Pause the kitchen or a replay, and show how to play |
 | R | Play a night again, once it's over |
 | Q | Quit. In the middle of a night, press it twice |
 
@@ -47,6 +47,7 @@ The game keeps a log of every touch and wash, and the proofs work outward from i
 - Whatever is pressed, the game shows a dish as served only if it's clean and every step is done.
   It starts a replay only for a spoiled plate, with an unbroken list of touches for it. The guest
   leaves only when their patience has run out.
+- The game's own key for quitting works only from a pause, or between tries.
 
 **What you can see** (src/glow.stet, src/cooking_page.stet)
 - Every thing, the plate included, counts as glowing for a fixed time from the touch that dirtied

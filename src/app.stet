@@ -5,7 +5,16 @@ import ./nights { Night }
 import ./replay { Replay }
 
 pub type Input = play(Command) | confirm | pause | retry | quit
-pub type Page = welcome | briefing | cooking | paused | replay(Replay) | served | guest_left
+
+// `paused` holds the replay that it interrupted, if there was one.
+pub type Page =
+  | welcome
+  | briefing
+  | cooking
+  | paused(Replay?)
+  | replay(Replay)
+  | served
+  | guest_left
 
 pub type App {
   pub readonly page: Page = :welcome,
@@ -16,7 +25,9 @@ pub type App {
 }
   // Whatever is pressed, the page that the player sees is true of the plate that they're holding.
   claim if @page is :served { @kitchen.warrants(:served) }
-  claim if @page is :replay(replay) { @kitchen.warrants(:rejected(replay.trail)) }
+  claim if @page is :replay(replay) | :paused(some(replay)) {
+    @kitchen.warrants(:rejected(replay.trail))
+  }
   claim if @page is :guest_left { @kitchen.warrants(:guest_left) }
 
 pub fn App.new(seed: i128) -> App {
@@ -28,15 +39,17 @@ pub fn App.handle(edit self, input: Input) {
   // One stray key can't throw a night away. Only quitting ends the game, and only from a pause or
   // between tries.
   claim if @has_quit and not old @has_quit {
-    input is :quit and (old @page) is :paused | :welcome | :briefing | :served | :guest_left
+    input is :quit and (old @page) is :paused(_) | :welcome | :briefing | :served | :guest_left
   }
 
   match (@page, input) {
     // The key for quitting is among the keys for walking, so at first it only pauses.
-    (:cooking, :pause | :quit) => @page = :paused
+    (:cooking, :pause | :quit) => @page = :paused(none)
+    (:replay(replay), :pause | :quit) => @page = :paused(replay)
     (_, :quit) => @has_quit = true
     (:welcome, :confirm) => @page = :briefing
-    (:briefing, :confirm) | (:paused, :confirm | :pause) => @page = :cooking
+    (:briefing, :confirm) | (:paused(none), :confirm | :pause) => @page = :cooking
+    (:paused(some(replay)), :confirm | :pause) => @page = :replay(replay)
     (:cooking, :play(command)) => @kitchen.press(command)
     (:replay(_), :play(:walk(direction))) => if edit @page is :replay(replay) {
       replay.skip(direction.dx + direction.dy)

@@ -53,10 +53,10 @@ fn draw_page(app: App) -> Frame {
   layout.fill(edit frame)
   frame.put(1, 0, "ONE CLEAN PLATE", styles.heading)
   if app.page is not :welcome { frame.append("  {app.kitchen.night.title}", styles.plain) }
-  if app.page is :paused { frame.append(", paused", styles.plain) }
+  if app.page is :paused(_) { frame.append(", paused", styles.plain) }
   match app.page {
     :welcome => help_page.draw(edit frame, enter_does: "start")
-    :paused => help_page.draw(edit frame, enter_does: "carry on")
+    :paused(_) => help_page.draw(edit frame, enter_does: "carry on")
     :briefing => cooking_page.draw_briefing(edit frame, app.kitchen)
     :cooking => cooking_page.draw(edit frame, app.kitchen)
     :replay(replay) => replay_page.draw(edit frame, replay, app.kitchen.room)

@@ -170,6 +170,15 @@ fn handled_everything(night: Night, seed: Int, dips_into_jar: Bool) -> Kitchen {
   kitchen
 }
 
+test "the chef's praise is gone by the time that the plate is spoiled" {
+  dirty = handled_everything(:tuesday, 0, dips_into_jar: true)
+  var kitchen = Kitchen { ..dirty, cooks: [], steps_done: 2 }
+  kitchen.use_each([:door])
+  expect kitchen.notice() == :unfinished
+  kitchen.use_each([:bottom_pan])
+  expect kitchen.room.traces.trail(:plate) is not none and kitchen.notice() is none
+}
+
 test "only the chef acts any differently in a dirty kitchen" (night: Night, seed: Int) {
   var clean = handled_everything(night, seed, dips_into_jar: false)
   var dirty = handled_everything(night, seed, dips_into_jar: true)

@@ -100,6 +100,19 @@ test "washing shows its progress, and leaves wet hands" {
   expect game.screen().contains("Washing your hands ━━━━━━━━━━··········")
 }
 
+test "you aren't told to wait for hands that have dried" {
+  var game = Game.new()
+  game.wait(100)
+  game.use(:bottom_sink)
+  game.walk_to(:bottom_fridge)
+  game.wait(game.app.kitchen.wet_ticks_left() - 3)
+  game.press(" ")
+  game.wait(2)
+  expect game.screen().contains("Your hands are wet")
+  game.wait(1)
+  expect game.screen().lines()[layout.message_row + 1].contains("Space: fetch from a fridge")
+}
+
 test "E scrubs a trace away" {
   var game = Game.new()
   game.wait(200)

@@ -50,6 +50,37 @@ test "a command that can't be done says why, and touches nothing" {
   expect kitchen.notice() is none
 }
 
+// Whether what this notice tells the player is true at the moment.
+fn Kitchen.bears_out(self, notice: Notice) -> Bool {
+  here = @room.bodies[:you].tile.fixture()?.kind
+  match notice {
+    :nothing_here => here is none
+    :too_early => @room.now() < 100
+    :not_next => here is not none and here != @next_step()
+    :wet_hands => @wet_ticks_left() > 0
+    :no_sesame => here == :sesame
+    :cannot_scrub => here is some(:sesame | :sink | :door)
+    :unfinished => @room.traces.trail(:plate) is none and @next_step() is not none
+  }
+}
+
+test "a notice is true for as long as it's shown" {
+  var shown = Set<Notice>()
+  for seed in 0..200 {
+    var kitchen = Kitchen.new(Night.all[seed % Night.all.size], seed), player = Wanderer.new(seed)
+    loop {
+      if player.choose(kitchen) is some(command) { kitchen.press(command) }
+      outcome = kitchen.tick()
+      if outcome is some(:rejected(_)) { kitchen.remake() } else if outcome is not none { break }
+      notice = kitchen.notice() else continue
+      expect kitchen.bears_out(notice)
+      shown.add(notice)
+    }
+  }
+
+  expect shown == Set.of(Notice.all)
+}
+
 test "wet hands can't cook until they've dried in the air" {
   var kitchen = alone()
   kitchen.use_each([:bottom_sink, :top_fridge])

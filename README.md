@@ -65,6 +65,7 @@ gives them. They don't rule out a panic.
 - That the glows reach the screen, for 2.5 seconds and with the newest last in the list. Over random
   nights, someone who reads only the screen has to know just what's dirty.
 - That the cooks, the chores and the refusals are the same in a clean kitchen as in a dirty one.
+- That a message about why a key did nothing is true for as long as it's shown.
 - That the replay draws every touch in the chef's list, with everyone where they stood at the time,
   and with no other trace showing.
 - That the game is fair. A bot that remembers everything serves every dish in time, a careless one

@@ -62,8 +62,11 @@ pub fn Kitchen.ticks_waited(self) -> Int { max(@room.now() - order_time, 0) }
 pub fn Kitchen.seconds_waited(self) -> Int { @ticks_waited().ceil_div(ticks_per_second) }
 pub fn Kitchen.ticks_left(self) -> Int { @night.patience * ticks_per_second - @ticks_waited() }
 
+// Why the last command did nothing, for a short while, and only as long as that's still so.
 pub fn Kitchen.notice(self) -> Notice? {
   (notice, time) = try @last_notice
+  if notice is :too_early and @ticks_until_order() == 0 { return none }
+  if notice is :wet_hands and @wet_ticks_left() == 0 { return none }
   if @room.now() < time + notice_ticks { notice } else { none }
 }
 
@@ -133,6 +136,7 @@ fn Kitchen.move_player(edit self) -> Outcome? {
   }
 
   if not @room.is_free(:you) or @waiting_commands.is_empty() { return none }
+  @last_notice = none
   match (@waiting_commands.remove(0), @room.bodies[:you].tile.fixture()) {
     (:walk(direction), _) => @room.walk(:you, direction, 1)
     (:use | :scrub, none) => @refuse(:nothing_here)

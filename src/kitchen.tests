@@ -70,6 +70,7 @@ test "a notice is true for as long as it's shown" {
     var kitchen = Kitchen.new(Night.all[seed % Night.all.size], seed), player = Wanderer.new(seed)
     loop {
       if player.choose(kitchen) is some(command) { kitchen.press(command) }
+      if kitchen.room.now() % 100 == 50 { kitchen.press(:use) }  // Often this is in an aisle.
       outcome = kitchen.tick()
       if outcome is some(:rejected(_)) { kitchen.remake() } else if outcome is not none { break }
       notice = kitchen.notice() else continue

@@ -14,6 +14,10 @@ pub fn name(thing: Thing) -> Text {
   }
 }
 
+fn in_sentence(thing: Thing) -> Text {
+  if thing is :hands(_) { name(thing) } else { "the {name(thing)}" }
+}
+
 pub table task(kind: Kind) -> Str {
   :fridge => "Fetch from a fridge"
   :board  => "Chop on a board"
@@ -53,8 +57,7 @@ pub fn narration(from: Thing, to: Thing) -> Text {
     (:fixture(source), :hands(person)) => "{person.title} picked it up from the {source.title}."
     (:hands(person), :fixture(target)) => "{person.title} left it on the {target.title}."
     (:hands(person), :hands(_)) => "{person.title} brushed against {name(to)}."
-    (:fixture(source), _) => "It went from the {source.title} onto the {name(to)}."
-    else => "It went from {name(from)} onto the {name(to)}."
+    else => "It went from {in_sentence(from)} onto {in_sentence(to)}."
   }
 }
 

@@ -5,8 +5,8 @@ import ./floor { Fixture, Tile, step_toward }
 type Game { app: App, session: ui.Session }
 
 // Begins with Monday under way.
-fn Game.new(size: (Int, Int) = (80, 24)) -> Game {
-  var game = Game { app: App.new(1), session: ui.Session.new(size) }
+fn Game.new() -> Game {
+  var game = Game { app: App.new(1), session: ui.Session.new((80, 24)) }
   game.press("\r\r")
   game
 }
@@ -24,6 +24,11 @@ fn Game.wait(edit self, ticks: Int) {
 
 fn Game.press(edit self, keys: Str) {
   @session.send_keys(keys)
+  _ = @screen()
+}
+
+fn Game.resize(edit self, size: (Int, Int)) {
+  @session.resize(size)
   _ = @screen()
 }
 
@@ -125,13 +130,29 @@ test "E scrubs a trace away" {
 }
 
 test "the game waits while the terminal is too small" {
-  var game = Game.new(each((79, 24), (80, 23), (1, 1)))
+  var game = Game.new()
+  game.resize(each((79, 24), (80, 23), (1, 1)))
   game.wait(20)
   expect game.app.kitchen.room.now() == 0
-  game.session.resize((200, 60))
-  _ = game.screen()
+  game.resize((200, 60))
   game.wait(20)
   expect game.app.kitchen.room.now() == 20 and game.screen().contains("Garden salad")
+}
+
+test "Enter doesn't start a night before the terminal is large enough for the instructions" {
+  var game = Game { app: App.new(1), session: ui.Session.new((60, 20)) }
+  game.press("\r\r")
+  game.resize((80, 24))
+  expect game.screen().contains("One guest can't have sesame")
+}
+
+test "Enter doesn't skip a replay that the terminal is too small to show" {
+  var game = Game.new()
+  game.get_rejected()
+  game.resize((60, 20))
+  game.press("\r")
+  game.resize((80, 24))
+  expect game.screen().contains("REJECTED")
 }
 
 // Waits until Ana has dirtied the top board, and then chops on it.

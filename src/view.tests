@@ -200,6 +200,43 @@ test "the guest goes home if nothing is served" {
   expect game.screen().contains("gone home hungry")
 }
 
+// A game on each of the pages.
+fn games_on_every_page() -> List<Game> {
+  var game = Game { app: App.new(1), session: ui.Session.new((80, 24)) }
+  var games: List<Game> = [game]
+  for key in ["\r", "\r", "p"] {
+    game.press(key)
+    games.push(game)
+  }
+
+  var rejected = Game.new(), served = Game.new(), abandoned = Game.new()
+  rejected.get_rejected()
+  served.wait(100)
+  for fixture in [Fixture.bottom_fridge, :bottom_board, :tongs, :door] { served.use(fixture) }
+  abandoned.wait(701)
+  games + [rejected, served, abandoned]
+}
+
+test "while the terminal is too small, every page waits, and only Q does anything" {
+  for original in games_on_every_page() {
+    var undisturbed = copy original
+    undisturbed.wait(5)
+    for key in "wasd e\rpr?\x1b".chars {
+      var game = copy original
+      game.resize((79, 24))
+      game.press("{key}")
+      game.wait(5)
+      game.resize((80, 24))
+      game.wait(5)
+      expect game.screen() == undisturbed.screen()
+    }
+
+    undisturbed.resize((79, 24))
+    undisturbed.press("qq")
+    expect undisturbed.session.has_quit()
+  }
+}
+
 test "a pause stops the clock, and hides the kitchen" {
   var game = Game.new()
   game.wait(10)

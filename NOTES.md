@@ -36,7 +36,7 @@
   else, or if what it told you to wait for has come.
 - A remade order gets a washed plate. Every other trace stays, and the guest's wait carries on.
 - The clock stops during a replay, during a pause, and while the terminal is too small. A pause
-  hides the kitchen.
+  hides the kitchen. While the terminal is too small, the only key that works is Q.
 - A dish earns three stars within the night's par, two within 10 seconds more, and otherwise one.
   If the guest's patience runs out, the night is played again.
 - Every try at a night starts in a clean kitchen. Nothing is saved when you quit.

@@ -12,17 +12,18 @@ import ./styles
 
 // This runs again after every key or timer, so it changes the game only inside a handler.
 pub fn show(edit app: App) {
-  ui.intercept_keys(event => {
-    :key(key, :plain) = event else return false
-    app.handle(input_for(key) else return false)
-    true
-  })
-
-  if app.has_quit { ui.quit() }
-
   ui.with_size((columns, rows) => {
-    if columns < layout.columns or rows < layout.rows {
-      // The clock stops too, since nobody can play what they can't see.
+    // Nobody can play what they can't see, so without room the clock and the keys both stop.
+    has_room = columns >= layout.columns and rows >= layout.rows
+    ui.intercept_keys(event => {
+      :key(key, :plain) = event else return false
+      input = input_for(key) else return false
+      if has_room or input is :quit { app.handle(input) }
+      true
+    })
+
+    if app.has_quit { ui.quit() }
+    if not has_room {
       return ui.text("Please make the terminal at least {layout.columns} by {layout.rows}.")
     }
 

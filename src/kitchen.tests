@@ -144,6 +144,14 @@ test "a key that's pressed during a job counts only near its end" {
   expect kitchen.room.bodies[:you].tile.y == y
 }
 
+test "a key that's waiting when a job begins doesn't act once the job is over" {
+  var kitchen = alone()
+  for _ in 0..2 { _ = perform(edit kitchen, :walk(:right)) }
+  for command in [Command.scrub, :walk(:up)] { kitchen.press(command) }
+  wait(edit kitchen, 50)
+  expect kitchen.room.traces.log.size == 1 and kitchen.room.bodies[:you].tile.is_at(:bottom_pan)
+}
+
 test "the guest leaves when their patience runs out" {
   var kitchen = alone()
   wait(edit kitchen, Night.monday.patience * 10)

@@ -152,6 +152,26 @@ test "a key that's waiting when a job begins doesn't act once the job is over" {
   expect kitchen.room.traces.log.size == 1 and kitchen.room.bodies[:you].tile.is_at(:bottom_pan)
 }
 
+test "whatever was pressed, you do nothing new half a second after the last key" (
+  commands: List<Command>,
+) {
+  var kitchen = alone()
+  goal = each(Fixture.all)
+  while step_toward(kitchen.room.bodies[:you].tile, goal) is some(direction) {
+    _ = perform(edit kitchen, :walk(direction))
+  }
+
+  for command in commands { kitchen.press(command) }
+  wait(edit kitchen, 5)
+
+  settled = copy kitchen.room.bodies[:you]
+  for _ in 0..100 {
+    wait(edit kitchen, 1)
+    you = kitchen.room.bodies[:you]
+    expect you.tile == settled.tile and (you.job is none or you.job == settled.job)
+  }
+}
+
 test "the guest leaves when their patience runs out" {
   var kitchen = alone()
   wait(edit kitchen, Night.monday.patience * 10)

@@ -23,6 +23,8 @@
 - People who share a tile are drawn side by side, and others in that row shift to make room.
 - A cooking step puts your hands on the station. Then the tool touches the food, or at a fridge or
   the oven, your hands do. A job can't be abandoned once it has begun.
+- Up to three keys can wait their turn. Those that are still waiting when a job begins are dropped,
+  and so is any that's pressed before the job's last 0.3 seconds.
 - Two people who step onto one tile brush hands, and stumble. That goes for two cooks as well.
 - Cooks neither run into you at a fixture, nor start to use the one that you're at.
 - Each cook has usual fixtures, which are chosen afresh for every try at a night. One time in five,

@@ -4,7 +4,7 @@ import ./chef
 import ./cooks { Cook }
 import ./floor { Direction, Fixture, Kind, Tile }
 import ./nights { Night }
-import ./room { Room, ticks_per_second }
+import ./room { Chore, Room, ticks_per_second }
 import ./things { Person, Thing }
 import ./traces { Link, leads_to }
 
@@ -150,19 +150,25 @@ fn Kitchen.move_player(edit self) -> Outcome? {
 
 fn Kitchen.use(edit self, fixture: Fixture) {
   match fixture.kind {
-    :sink => @room.start_job(:you, :wash_hands)
-    :towel => @room.start_job(:you, :dry_hands)
+    :sink => @start_job(:wash_hands)
+    :towel => @start_job(:dry_hands)
     :sesame => @refuse(:no_sesame)
     _ if @ticks_until_order() > 0 => @refuse(:too_early)
     kind if @next_step() != kind => @refuse(:not_next)
     _ if @wet_ticks_left() > 0 => @refuse(:wet_hands)
-    else => @room.start_job(:you, :cook)
+    else => @start_job(:cook)
   }
 }
 
 fn Kitchen.scrub(edit self, fixture: Fixture) {
   if not fixture.kind.can_be_scrubbed() { return @refuse(:cannot_scrub) }
-  @room.start_job(:you, :scrub)
+  @start_job(:scrub)
+}
+
+// Keys that are still waiting would be forgotten by the end of the job.
+fn Kitchen.start_job(edit self, chore: Chore) {
+  @room.start_job(:you, chore)
+  @waiting_commands.clear()
 }
 
 fn Kitchen.present_plate(edit self) -> Outcome? {

@@ -25,7 +25,8 @@
   the oven, your hands do. A job can't be abandoned once it has begun.
 - Up to three keys can wait their turn. Those that are still waiting when a job begins are dropped,
   and so is any that's pressed before the job's last 0.3 seconds.
-- Two people who step onto one tile brush hands, and stumble. That goes for two cooks as well.
+- Two people who step onto one tile brush hands, and stumble for 0.3 seconds. That goes for two
+  cooks as well.
 - Cooks neither run into you at a fixture, nor start to use the one that you're at.
 - Each cook has usual fixtures, which are chosen afresh for every try at a night. One time in five,
   they use the other of a pair.
@@ -36,7 +37,8 @@
   finished is handed back as it is, which isn't a rejection.
 - When a key does nothing, a message says why for 2.5 seconds. It goes sooner if you do something
   else, or if what it told you to wait for has come.
-- A remade order gets a washed plate. Every other trace stays, and the guest's wait carries on.
+- A remade order gets a washed plate. Every other trace stays, wet hands stay wet, and the guest's
+  wait carries on.
 - The clock stops during a replay, during a pause, and while the terminal is too small. A pause
   hides the kitchen. While the terminal is too small, the only key that works is Q.
 - A dish earns three stars within the night's par, two within 10 seconds more, and otherwise one.

@@ -211,6 +211,17 @@ test "a spoiled order is remade on a clean plate, in the same dirty kitchen" {
   expect kitchen.room.traces.trail(:fixture(fridge)) is not none
 }
 
+test "a remake doesn't dry your hands" {
+  var kitchen = Kitchen.new(:monday, 0)
+  _ = kitchen.spoil_plate()
+  kitchen.use_each([:bottom_sink])
+  expect perform_at(edit kitchen, :door, :use) is some(:rejected(_))
+
+  wet_ticks = kitchen.wet_ticks_left()
+  kitchen.remake()
+  expect wet_ticks > 0 and kitchen.wet_ticks_left() == wet_ticks
+}
+
 // Before the cooks begin, you go to the jar and then handle every fixture. So afterward either all
 // of them are dirty, or none is.
 fn handled_everything(night: Night, seed: Int, dips_into_jar: Bool) -> Kitchen {

@@ -41,6 +41,17 @@ test "passing close by isn't a touch, but running into someone is" {
   expect not room.is_free(:you) and not room.is_free(:ana)
 }
 
+test "a stumble holds both people up for three ticks" {
+  var room = after_the_jar()
+  for direction in [Direction.right, :down] { room.walk(:you, direction, 0) }
+  for _ in 0..3 {
+    expect not room.is_free(:you) and not room.is_free(:ana)
+    room.tick()
+  }
+
+  expect room.is_free(:you) and room.is_free(:ana)
+}
+
 test "a dirty tool or handle spoils the plate, and its clean twin doesn't" {
   (dirty, clean) = each((Fixture.top_fridge, Fixture.bottom_fridge), (:bottom_pan, :top_pan))
   var room = Room.new([(:you, Tile { x: 12, y: 7 }), (:ana, at_jar)])

@@ -35,7 +35,7 @@
 - The order comes in after 10 seconds. Until then you can walk and wash, but not cook.
 - You can show the chef the plate at any time. A spoiled one is rejected. A clean one that isn't
   finished is handed back as it is, which isn't a rejection.
-- When a key does nothing, a message says why for 2.5 seconds. It goes sooner if you do something
+- When Space or E is refused, a message says why for 2.5 seconds. It goes sooner if you do something
   else, or if what it told you to wait for has come.
 - A remade order gets a washed plate. Every other trace stays, wet hands stay wet, and the guest's
   wait carries on.

@@ -44,10 +44,11 @@ The game keeps a log of every touch and wash, and the proofs work outward from i
 **The end of a try** (src/kitchen.stet, src/app.stet)
 - A spoiled plate stays spoiled until the dish is started again from its first step. Only a spoiled
   plate is remade, and that leaves every other trace where it is.
-- Whatever is pressed, the game shows a dish as served only if it's clean and every step is done.
-  It starts a replay only for a spoiled plate, with an unbroken list of touches for it. The guest
-  leaves only when their patience has run out.
-- The game's own key for quitting works only from a pause, or between tries.
+- Whatever is pressed, the game shows a dish as served only if it's clean and every step on the
+  ticket is ticked off. It starts a replay only for a spoiled plate, with an unbroken list of
+  touches for it. The guest leaves only when their patience has run out.
+- The game quits only when asked to, and only from a pause or between tries. Ctrl-C is apart from
+  that, and works anywhere.
 
 **What you can see** (src/glow.stet, src/cooking_page.stet)
 - Every thing, the plate included, counts as glowing for a fixed time from the touch that dirtied
@@ -56,21 +57,24 @@ The game keeps a log of every touch and wash, and the proofs work outward from i
   list and differ only in their logs, they're drawn alike, cell for cell.
 
 The proofs take the floor plan, the recipes, the times and what counts as "in front of" as the code
-gives them. They don't rule out a panic.
+gives them. They don't say that the clock runs, and they don't rule out a panic.
 
 ## What's only tested
 - That each key leads to the right action, and each fixture to the right chore, so that hands are
   washed only at a sink and Space at the door reaches the chef. Over random nights, an onlooker with
   its own rules of contact and its own times has to arrive at the same log (src/audit.tests).
+- That a step is ticked off only by cooking at the right station, and that the chef's verdict does
+  bring up its page.
 - That the glows reach the screen, for 2.5 seconds and with the newest last in the list. Over random
   nights, someone who reads only the screen has to know just what's dirty.
 - That the cooks, the chores and the refusals are the same in a clean kitchen as in a dirty one.
-- That a message about why a key did nothing is true for as long as it's shown.
+- That a message about why Space or E was refused is true for as long as it's shown.
 - That the replay draws every touch in the chef's list, with everyone where they stood at the time,
   and with no other trace showing.
 - That the game is fair. A bot that remembers everything serves every dish in time, a careless one
   is often caught, and one that scrubs everything never gets three stars.
-- The cooks' routines, the stars, the pause and the other pages.
+- The clock, the cooks' routines, the stars, keys that are pressed early, the pause, a terminal
+  that's too small and the other pages.
 
 ## What's checked in other ways
 - The limits in package.stet let only the room log a touch or a wash, and only the chef and the

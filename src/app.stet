@@ -36,8 +36,7 @@ pub fn App.new(seed: i128) -> App {
 }
 
 pub fn App.handle(edit self, input: Input) {
-  // One stray key can't throw a night away. Only quitting ends the game, and only from a pause or
-  // between tries.
+  // One stray key can't end the game in the middle of a night.
   claim if @has_quit and not old @has_quit {
     input is :quit and (old @page) is :paused(_) | :welcome | :briefing | :served | :guest_left
   }

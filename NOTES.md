@@ -5,6 +5,15 @@
   time.
 - The brief doesn't say whether carrying the plate counts as touching it. Here it doesn't: the plate
   travels under a cover, so dirty hands can still be washed before they spoil it.
+- Should you be able to guard the jar? Cooks leave alone the fixture that you're at, so if you reach
+  the jar in the first half second, no sesame gets out until you leave. That wins Monday, and
+  usually Tuesday, with nothing to remember. It's allowed. The alternative is for cooks to use the
+  jar regardless.
+- Should `--seed` fix each night by itself? It fixes the run of tries, so one more try at Monday
+  gives a different Tuesday. The alternative is a seed for each night and try.
+- Does rule 6 have to hold in any crowd? Five people on one tile at either end of the island's row
+  would hide the ladle or the tongs until they part, leaving only the "Just now" list to tell of a
+  glow there. Smaller crowds hide part of a fixture. The alternative is to draw a crowd on two rows.
 
 ## Rules that must always hold
 1. Sesame gets onto a thing only when it touches something that has sesame on it, and things touch

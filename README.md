@@ -8,7 +8,7 @@ than the last, and quick service earns stars.
 
     stet build
     tmp/main             # needs a UTF-8 terminal of at least 80 by 24
-    tmp/main --seed 7    # the cooks have the same habits each time
+    tmp/main --seed 7    # the same habits each time, if you retry the same nights
 
 | Key | What it does |
 |-|-|

@@ -1,4 +1,5 @@
 import ./floor { step_toward }
+import ./glow { glows }
 import ./play { Wanderer, perform, perform_at, wait }
 
 // Monday's salad, which has just been ordered, with the kitchen to yourself.
@@ -176,6 +177,63 @@ test "the guest leaves when their patience runs out" {
   var kitchen = alone()
   wait(edit kitchen, Night.monday.patience * 10)
   expect kitchen.tick() == :guest_left
+}
+
+// A night that has just begun, with W D W pressed at once.
+fn running_to_the_jar(night: Night, seed: Int) -> Kitchen {
+  var kitchen = Kitchen.new(night, seed)
+  for direction in [Direction.up, :right, :up] { kitchen.press(:walk(direction)) }
+  kitchen
+}
+
+const below_the_jar = Tile { x: 6, y: 5 }
+
+fn Kitchen.is_glowing(self, thing: Thing) -> Bool {
+  glows(@room.traces).get(thing) is some(:trace(_))
+}
+
+test "Ana reaches into the jar on time, though you stand across from her" (seed: Int) {
+  var kitchen = running_to_the_jar(:monday, seed), idle = Kitchen.new(:monday, seed)
+  wait(edit kitchen, 10)
+  wait(edit idle, 10)
+  expect kitchen.room.bodies[:you].tile == below_the_jar and kitchen.is_glowing(:hands(:ana))
+  expect kitchen.room.traces.log == idle.room.traces.log
+}
+
+test "Kit steps onto your tile at the jar, stumbles, and then uses it" (seed: Int) {
+  var kitchen = running_to_the_jar(:wednesday, seed)
+  while kitchen.room.bodies[:kit].tile != below_the_jar { wait(edit kitchen, 1) }
+  expect kitchen.room.traces.log.last()?.action == :touch(:hands(:kit), :hands(:you))
+  expect not kitchen.room.is_free(:you) and not kitchen.room.is_free(:kit)
+
+  while not kitchen.is_glowing(:hands(:kit)) { wait(edit kitchen, 1) }
+  expect kitchen.room.now() <= 30 and kitchen.room.bodies[:you].tile == below_the_jar
+  expect kitchen.room.traces.trail(:hands(:you)) is none
+}
+
+test "a dirty cook who runs into you at the jar can spoil the plate through your hands" {
+  var brushed = 0
+  for seed in 0..20 {
+    var kitchen = running_to_the_jar(:wednesday, seed)
+    while kitchen.room.now() < 600 and not kitchen.is_glowing(:hands(:you)) {
+      wait(edit kitchen, 1)
+    }
+
+    // In some kitchens, the dirty cooks all come to the jar's other side.
+    to_your_hands = kitchen.room.traces.trail(:hands(:you)) else continue
+    brushed += 1
+    expect kitchen.is_glowing(:hands(:you)) and kitchen.room.traces.trail(:plate) is none
+    expect to_your_hands[0].from == :fixture(:jar)
+    expect to_your_hands.last()?.from is some(:hands(cook))
+      and kitchen.room.bodies[cook].tile == below_the_jar
+
+    kitchen.use_each([:bottom_fridge])
+    expect perform_at(edit kitchen, :door, :use) is some(:rejected(trail))
+      and trail[..trail.size - 1] == to_your_hands
+      and trail.last() is some(Link { from: :hands(:you), to: :plate, .. })
+  }
+
+  expect brushed >= 10
 }
 
 // Waits for Ana to dirty a fridge, and then fetches the food from it. Returns that fridge.

@@ -27,6 +27,9 @@ pub fn Cook.new(role: Role, step_ticks: Size, edit rng: Rng) -> Cook {
 pub fn Cook.act(edit self, edit room: Room, edit rng: Rng) {
   claim if (old room).is_dirty(:plate) { room.is_dirty(:plate) }
 
+  // Wherever you stand, only another cook can keep this one waiting for the jar.
+  claim if (old self).is_next_at_jar(old room) { Room.walk called or Room.start_job called }
+
   person = @role.person
   if room.finish_job(person) is not none { return @choose_next_goal(edit rng) }
   if not room.is_free(person) { return }
@@ -39,6 +42,13 @@ pub fn Cook.act(edit self, edit room: Room, edit rng: Rng) {
   // Cooks barge through the aisles, but they queue for a fixture.
   if tile.neighbor(direction).is_at(@goal) and room.is_taken(@goal) { return }
   room.walk(person, direction, @step_ticks)
+}
+
+// Whether this cook wants the jar, isn't busy, and has no other cook to queue behind.
+spec fn Cook.is_next_at_jar(self, room: Room) -> Bool {
+  @goal is :jar and room.is_free(@role.person) and every person, body in room.bodies {
+    if body.tile.is_at(:jar) { person is :you or person == @role.person }
+  }
 }
 
 fn Cook.chore(self) -> Chore {

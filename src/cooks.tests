@@ -1,4 +1,6 @@
 import random
+import ./floor
+import ./floor { Direction }
 
 type Shift { room: Room, cooks: List<Cook>, rng: Rng }
 
@@ -81,6 +83,49 @@ test "cooks do run into you in an aisle" {
   var shift = Shift.new(Role.all, Tile { x: 4, y: 4 }, 0)
   shift.run(900)
   expect shift.room.traces.trail(:hands(:you)) is not none
+}
+
+test "wherever you stand, Ana has her hands in the jar within a second" {
+  you = Tile { x: each(0..floor.width), y: each(0..floor.height) }
+  if not you.is_floor() { return }
+  var shift = Shift.new(Role.all, you, 0)
+  shift.run(10)
+  expect shift.room.traces.trail(:hands(:ana)) is not none
+}
+
+// Where this cook would be after acting, and at what chore, if you were out of the way.
+fn Cook.move_without_you(self, room: Room) -> (Tile, Chore?) {
+  people =
+    room.bodies.map((person, body) => (person, if person is :you { at_door } else { body.tile }))
+  var shift = Shift { room: Room.new(people), cooks: [self], rng: random.new(0) }
+  shift.run(1)
+  body = shift.room.bodies[@role.person]
+  (body.tile, body.job?.chore)
+}
+
+test "however you hover around the jar, cooks go to it as if you weren't there" (seed: Int) {
+  var shift = Shift.new(Role.all, Tile { x: 6, y: each(3, 5) }, seed), rng = random.new(seed)
+  edit room = shift.room
+  for _ in 0..900 {
+    room.tick()
+    for edit cook in shift.cooks {
+      person = cook.role.person
+      expected = if cook.goal is :jar and room.is_free(person) {
+        cook.move_without_you(room)
+      } else {
+        none
+      }
+
+      cook.act(edit room, edit shift.rng)
+      body = room.bodies[person]
+      if expected is some(move) { expect (body.tile, body.job?.chore) == move }
+    }
+
+    if room.is_free(:you) and rng.chance(0.2) {
+      way_back = step_toward(room.bodies[:you].tile, :jar)
+      room.walk(:you, way_back else Direction.all[rng.below(4)], 1)
+    }
+  }
 }
 
 test "with everyone at work at once, no cook gets stuck" {

@@ -5,10 +5,6 @@
   time.
 - The brief doesn't say whether carrying the plate counts as touching it. Here it doesn't: the plate
   travels under a cover, so dirty hands can still be washed before they spoil it.
-- Should you be able to guard the jar? Cooks leave alone the fixture that you're at, so if you reach
-  the jar in the first half second, no sesame gets out until you leave. That wins Monday, and
-  usually Tuesday, with nothing to remember. It's allowed. The alternative is for cooks to use the
-  jar regardless.
 - Should `--seed` fix each night by itself? It fixes the run of tries, so one more try at Monday
   gives a different Tuesday. The alternative is a seed for each night and try.
 - Does rule 6 have to hold in any crowd? Five people on one tile at either end of the island's row
@@ -25,6 +21,7 @@
    from the sesame to the plate.
 6. Every new trace glows, and once it has faded, nothing in the kitchen gives it away.
 7. A player who remembers well can always serve the dish in time.
+8. No cook ever waits for the jar because of where you're standing.
 
 ## Other rules that a player would notice
 - Sesame passes both ways in a touch. A thing that's already dirty doesn't glow again.
@@ -36,7 +33,11 @@
   and so is any that's pressed before the job's last 0.3 seconds.
 - Two people who step onto one tile brush hands, and stumble for 0.3 seconds. That goes for two
   cooks as well.
-- Cooks neither run into you at a fixture, nor start to use the one that you're at.
+- At any fixture but the jar, cooks neither run into you nor start to use it while you're there.
+  Holding up a cook that way is fair play.
+- On either side of the jar, cooks treat you as they do in an aisle. Standing there isn't touching
+  the jar.
+- Cooks queue for one another at every fixture, the jar included.
 - Each cook has usual fixtures, which are chosen afresh for every try at a night. One time in five,
   they use the other of a pair.
 - Washing your hands takes 2 seconds, and scrubbing takes 4. Neither touches anything else.

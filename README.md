@@ -41,6 +41,10 @@ The game keeps a log of every touch and wash, and the proofs work outward from i
 - Nothing that anyone does takes a trace away, except finishing the washing of that very thing. The
   plate is washed apart from that, when the order is remade.
 
+**The jar** (src/cooks.stet)
+- Wherever you stand, a cook who wants the jar and isn't busy tries a step or starts a chore, unless
+  another cook is at the jar.
+
 **The end of a try** (src/kitchen.stet, src/app.stet)
 - A spoiled plate stays spoiled until the dish is started again from its first step. Only a spoiled
   plate is remade, and that leaves every other trace where it is.
@@ -65,6 +69,8 @@ gives them. They don't say that the clock runs, and they don't rule out a panic.
   its own rules of contact and its own times has to arrive at the same log (src/audit.tests).
 - That a step is ticked off only by cooking at the right station, and that the chef's verdict does
   bring up its page.
+- That a cook who wants the jar makes the very move that they'd make without you, that cooks queue
+  for one another, and that you have right of way at every other fixture.
 - That the glows reach the screen, for 2.5 seconds and with the newest last in the list. Over random
   nights, someone who reads only the screen has to know just what's dirty.
 - That the cooks, the chores and the refusals are the same in a clean kitchen as in a dirty one.

@@ -86,9 +86,10 @@ fn go_and_use(kitchen: Kitchen, goal: Fixture) -> Command? {
 }
 
 fn is_risky(kitchen: Kitchen, tile: Tile) -> Bool {
+  has_right_of_way = tile.fixture() is some(fixture) and fixture != :jar
   kitchen.room.bodies.any((person, body) => {
     gap = (body.tile.x - tile.x).abs() + (body.tile.y - tile.y).abs()
     is_walking = body.job is none and body.free_at > kitchen.room.now()
-    person != :you and (gap == 0 or (gap == 1 and is_walking and tile.fixture() is none))
+    person != :you and (gap == 0 or (gap == 1 and is_walking and not has_right_of_way))
   })
 }

@@ -36,7 +36,7 @@ pub fn Cook.act(edit self, edit room: Room, edit rng: Rng) {
 
   // The allergy order comes first, or a tool could be dirtied across the island while it's in use.
   tile = room.bodies[person].tile
-  if tile.is_at(@goal) and room.bodies[:you].tile.is_at(@goal) { return }
+  if tile.is_at(@goal) and room.is_taken_by(@goal, :you) { return }
   direction = step_toward(tile, @goal) else return room.start_job(person, @chore())
 
   // Cooks barge through the aisles, but they queue for a fixture.

@@ -59,24 +59,51 @@ test "the porter only washes" {
   expect shift.room.traces.log.all(event => event.action is :wash(:fixture(_)))
 }
 
-test "nobody runs into you while you stand at a fixture" {
-  var shift = Shift.new(Role.all, Tile { x: each(2, 6, 10), y: 3 }, each(0..5))
+test "nobody runs into you while you stand at any fixture but the jar" {
+  fixture = each(Fixture.all.filter(other => other != :jar))
+  you = Tile { x: fixture.x, y: fixture.y + each(-1, 1) }
+  if not you.is_floor() { return }
+  var shift = Shift.new(Role.all, you, each(0..5))
   shift.run(900)
   expect not shift.room.traces.log.any(event => {
     event.action is :touch(:hands(:you), _) | :touch(_, :hands(:you))
   })
 }
 
-test "a cook leaves a fixture alone while you're at its other side" {
-  var shift = Shift.new([:salads], Tile { x: 6, y: 6 }, 0)
-  shift.run(1)
-  expect shift.room.bodies[:ana].tile.is_at(:jar)
+test "a cook leaves a tool alone while you're at its other side" {
+  tool = each(Fixture.ladle, Fixture.tongs)
+  var shift = Shift.new([:salads], Tile { x: tool.x, y: 6 }, 0)
+  shift.cooks[0].goal = tool
+  while not shift.room.bodies[:ana].tile.is_at(tool) { shift.run(1) }
   shift.room.walk(:you, :up, 1)
   shift.run(100)
   expect shift.room.traces.log.is_empty()
   shift.room.walk(:you, :down, 1)
   shift.run(1)
-  expect shift.room.traces.trail(:hands(:ana)) is not none
+  expect shift.room.traces.log.map(event => event.action) == [:touch(:hands(:ana), :fixture(tool))]
+}
+
+test "Ana waits for the board that you're at, until you leave" {
+  (board, y) = each((Fixture.top_board, 1), (:bottom_board, 7))
+  var shift = Shift.new([:salads], Tile { x: board.x, y }, 0)
+  shift.cooks[0].goal = board
+  shift.run(200)
+  expect shift.room.traces.log.is_empty()
+  shift.room.walk(:you, :left, 1)
+  shift.run(4)
+  expect shift.room.traces.log.map(event => event.action) == [:touch(:hands(:ana), :fixture(board))]
+}
+
+test "Kit waits for the jar until Ana has left it" {
+  var shift = Shift.new([:salads, :noodles], each(at_door, Tile { x: 6, y: each(3, 5) }), 0)
+  shift.run(1)
+  expect shift.room.bodies[:ana].tile.is_at(:jar)
+  while shift.room.bodies[:ana].tile.is_at(:jar) {
+    expect not shift.room.bodies[:kit].tile.is_at(:jar)
+    shift.run(1)
+  }
+
+  expect shift.room.bodies[:kit].tile.is_at(:jar)
 }
 
 test "cooks do run into you in an aisle" {

@@ -11,7 +11,7 @@ const instructions: [(Str, Str); 12] = [
   ("Cook", "Stand at the next station on the ticket, and press Space."),
   ("", "If it's dirty, or your hands are, the plate is spoiled."),
   ("Dodge", "Bump into a cook, and your hands brush. Nobody runs into"),
-  ("", "you while you stand at a station."),
+  ("", "you while you stand at a station, but the jar isn't one."),
   ("Wash", "E scrubs a station or a towel, and Space at a sink washes"),
   ("", "your hands. Both are slow. Wet hands can't cook, so wait,"),
   ("", "or dry them on a towel that you trust."),

@@ -62,7 +62,12 @@ pub fn Room.is_free(self, person: Person) -> Bool {
 }
 
 pub fn Room.is_taken(self, fixture: Fixture) -> Bool {
-  @bodies.any((_, body) => body.tile.is_at(fixture))
+  @bodies.any((person, _) => @is_taken_by(fixture, person))
+}
+
+// You have no work at the jar, so standing there gives you no right of way.
+pub fn Room.is_taken_by(self, fixture: Fixture, person: Person) -> Bool {
+  @bodies[person].tile.is_at(fixture) and not (person is :you and fixture is :jar)
 }
 
 // Takes a step, unless a counter is in the way. People can squeeze onto one tile, but their hands

@@ -1,8 +1,9 @@
 import ./bots { Bot }
+import ./room { Room }
 import ./traces { Event }
 
-fn at_first_briefing() -> App {
-  var app = App.new(1)
+fn at_first_briefing(seed: Int = 1) -> App {
+  var app = App.new(seed)
   app.handle(:confirm)
   app
 }
@@ -63,6 +64,64 @@ test "every try has new habits, which only the same seed repeats" {
   logs = five_tries(7)
   expect logs.all(log => logs.count(other => other == log) == 1)
   expect five_tries(7) == logs and five_tries(8) != logs
+}
+
+// Starts from a briefing, and has the dish served.
+fn App.serve(edit self) {
+  @handle(:confirm)
+  @play(:attentive)
+  expect @page is :served
+}
+
+// Starts from a briefing, and presses nothing until the guest has left.
+fn App.let_guest_leave(edit self) {
+  @handle(:confirm)
+  while @page is :cooking { @tick() }
+  expect @page is :guest_left
+}
+
+// The room, with its log and its film, after 25 seconds of the try that's about to begin.
+fn App.preview(self) -> Room {
+  expect @page is :briefing
+  var app = copy self
+  app.handle(:confirm)
+  for _ in 0..250 { app.tick() }
+  app.kitchen.room
+}
+
+test "Tuesday is the same, however many tries Monday took" {
+  var once = at_first_briefing(7), twice = at_first_briefing(7), after_a_loss = at_first_briefing(7)
+  twice.serve()
+  twice.handle(:retry)
+  after_a_loss.let_guest_leave()
+  after_a_loss.handle(:confirm)
+
+  var runs = [once, twice, after_a_loss]
+  for edit app in runs {
+    app.serve()
+    app.handle(:confirm)
+    expect app.kitchen.night == :tuesday
+  }
+
+  expect runs.all(app => app.preview() == runs[0].preview())
+}
+
+test "the second week's Monday is the second try at Monday, which is seldom like the first" {
+  var fresh = 0
+  for seed in 0..20 {
+    var retried = at_first_briefing(seed), next_week = at_first_briefing(seed)
+    retried.serve()
+    retried.handle(:retry)
+    for _ in Night.all {
+      next_week.serve()
+      next_week.handle(:confirm)
+    }
+
+    expect next_week.preview() == retried.preview()
+    if retried.preview() != at_first_briefing(seed).preview() { fresh += 1 }
+  }
+
+  expect fresh > 10
 }
 
 test "keys that are pressed during a pause do nothing afterward" {

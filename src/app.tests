@@ -1,4 +1,6 @@
+import random
 import ./bots { Bot }
+import ./play { Wanderer }
 import ./room { Room }
 import ./traces { Event }
 
@@ -122,6 +124,52 @@ test "the second week's Monday is the second try at Monday, which is seldom like
   }
 
   expect fresh > 10
+}
+
+// Starts from a briefing, and presses keys at random until the try is over, remakes and all.
+fn App.wander(edit self, keys: Int) {
+  var player = Wanderer.new(keys)
+  while @page is not (:served | :guest_left) {
+    if @page is not :cooking { @handle(:confirm) }
+    if player.choose(@kitchen) is some(command) { @handle(:play(command)) }
+    @tick()
+  }
+}
+
+// Gets to the briefing for a try by the shortest way, which stays in the first week.
+fn straight_to(seed: Int, night: Night, earlier_tries: Int) -> App {
+  var app = at_first_briefing(seed)
+  for input in List.filled(Int(night), Input.confirm) + List.filled(earlier_tries, Input.retry) {
+    app.serve()
+    app.handle(input)
+  }
+
+  app
+}
+
+test "a try goes the same way for the same keys, whatever came before it" {
+  var remakes = 0, losses = 0, weeks = 0
+  for seed in [Int.min_value(), -1, 0, 1, 2, 3, 7, Int.max_value()] {
+    var app = at_first_briefing(seed), history = List<Night>(), rng = random.new(seed)
+    for _ in 0..25 {
+      night = app.kitchen.night
+      var direct = straight_to(seed, night, history.count(earlier => earlier == night))
+      var roundabout = copy app
+      keys = rng.below(1000)
+      direct.wander(keys)
+      roundabout.wander(keys)
+      expect roundabout.kitchen.room == direct.kitchen.room and roundabout.page == direct.page
+
+      history.push(night)
+      if rng.chance(0.3) { app = roundabout } else { app.serve() }
+      remakes += app.kitchen.remakes
+      if app.page is :guest_left { losses += 1 }
+      app.handle(if rng.chance(0.3) { :retry } else { :confirm })
+      if night is :friday and app.kitchen.night is :monday { weeks += 1 }
+    }
+  }
+
+  expect remakes >= 8 and losses >= 8 and weeks >= 8
 }
 
 test "keys that are pressed during a pause do nothing afterward" {

@@ -331,3 +331,32 @@ test "only the chef acts any differently in a dirty kitchen" (night: Night, seed
 
   expect dirty.room.traces.log[1..] == clean.room.traces.log  // The first touch was the jar's.
 }
+
+// The fixtures at which each cook works, in order, while you wander or else stand still.
+fn rounds(night: Night, seed: Int, take player: Wanderer?) -> Map<Person, List<Fixture?>> {
+  var kitchen = Kitchen.new(night, seed)
+  var visited = Map.of(night.staff(), role => (role.person, List<Fixture?>()))
+  while kitchen.ticks_left() > 0 {
+    if edit player is some(wanderer) and wanderer.choose(kitchen) is some(command) {
+      kitchen.press(command)
+    }
+
+    before = copy kitchen.room.bodies
+    if kitchen.tick() is some(:rejected(_)) { kitchen.remake() }
+    for person, edit fixtures in visited {
+      body = kitchen.room.bodies[person]
+      if before[person].job is none and body.job is not none { fixtures.push(body.tile.fixture()) }
+    }
+  }
+
+  visited
+}
+
+test "you can delay a cook, but not change where they choose to go" (night: Night, seed: Int) {
+  undisturbed = rounds(night, seed, none)
+  for person, fixtures in rounds(night, seed, Wanderer.new(seed)) {
+    both_reached = min(fixtures.size, undisturbed[person].size)
+    expect both_reached >= 5
+    expect fixtures[..both_reached] == undisturbed[person][..both_reached]
+  }
+}

@@ -5,8 +5,6 @@
   time.
 - The brief doesn't say whether carrying the plate counts as touching it. Here it doesn't: the plate
   travels under a cover, so dirty hands can still be washed before they spoil it.
-- Should `--seed` fix each night by itself? It fixes the run of tries, so one more try at Monday
-  gives a different Tuesday. The alternative is a seed for each night and try.
 - Does rule 6 have to hold in any crowd? Five people on one tile at either end of the island's row
   would hide the ladle or the tongs until they part, leaving only the "Just now" list to tell of a
   glow there. Smaller crowds hide part of a fixture. The alternative is to draw a crowd on two rows.
@@ -22,6 +20,8 @@
 6. Every new trace glows, and once it has faded, nothing in the kitchen gives it away.
 7. A player who remembers well can always serve the dish in time.
 8. No cook ever waits for the jar because of where you're standing.
+9. With the same seed, the same try at the same night goes the same way for the same keys at the
+   same moments, whatever you did before it.
 
 ## Other rules that a player would notice
 - Sesame passes both ways in a touch. A thing that's already dirty doesn't glow again.
@@ -40,6 +40,10 @@
 - Cooks queue for one another at every fixture, the jar included.
 - Each cook has usual fixtures, which are chosen afresh for every try at a night. One time in five,
   they use the other of a pair.
+- Those habits and choices depend only on the seed, the night, and which try at that night it is.
+  You can delay a cook, but not change where any of them goes next.
+- A night's tries are counted from the start of the program, on through later weeks. A remade order
+  is part of the same try. Without `--seed`, each run has a new seed.
 - Washing your hands takes 2 seconds, and scrubbing takes 4. Neither touches anything else.
 - Wet hands can't cook. They dry in 5 seconds, or on a towel.
 - The order comes in after 10 seconds. Until then you can walk and wash, but not cook.

@@ -8,7 +8,7 @@ than the last, and quick service earns stars.
 
     stet build
     tmp/main             # needs a UTF-8 terminal of at least 80 by 24
-    tmp/main --seed 7    # the same habits each time, if you retry the same nights
+    tmp/main --seed 7    # the same habits for the same try at the same night
 
 | Key | What it does |
 |-|-|
@@ -77,6 +77,8 @@ gives them. They don't say that the clock runs, and they don't rule out a panic.
 - That a message about why Space or E was refused is true for as long as it's shown.
 - That the replay draws every touch in the chef's list, with everyone where they stood at the time,
   and with no other trace showing.
+- That with one seed, a try at a night goes the same way whatever came before it, and that nothing
+  you do changes which fixtures a cook chooses.
 - That the game is fair. A bot that remembers everything serves every dish in time, a careless one
   is often caught, and one that scrubs everything never gets three stars.
 - The clock, the cooks' routines, the stars, keys that are pressed early, the pause, a terminal

@@ -1,5 +1,5 @@
 // Which page the game is on, and what each input does there. It knows nothing of the screen.
-import random { Rng }
+import random
 import ./kitchen { Command, Kitchen, Outcome }
 import ./nights { Night }
 import ./replay { Replay }
@@ -16,12 +16,14 @@ pub type Page =
   | served
   | guest_left
 
+// `tries` counts the tries begun at each night since the program started, through every week.
 pub type App {
   pub readonly page: Page = :welcome,
   pub readonly kitchen: Kitchen,
   pub readonly best_stars: Map<Night, Int> = Map(),
   pub readonly has_quit: Bool = false,
-  rng: Rng,
+  seed: i128,
+  tries: Map<Night, Int>,
 }
   // Whatever is pressed, the page that the player sees is true of the plate that they're holding.
   claim if @page is :served { @kitchen.warrants(:served) }
@@ -31,8 +33,7 @@ pub type App {
   claim if @page is :guest_left { @kitchen.warrants(:guest_left) }
 
 pub fn App.new(seed: i128) -> App {
-  var rng = random.new(seed)
-  App { kitchen: Kitchen.new(:monday, rng.next()), rng }
+  App { kitchen: kitchen_for(seed, :monday, 1), seed, tries: Map.of_pairs([(:monday, 1)]) }
 }
 
 pub fn App.handle(edit self, input: Input) {
@@ -88,8 +89,15 @@ fn App.move_on(edit self) {
   @begin(:monday)
 }
 
-// The cooks have new habits each time, so a night can't be learned by heart.
 fn App.begin(edit self, night: Night) {
-  @kitchen = Kitchen.new(night, @rng.next())
+  @tries.increment(night)
+  @kitchen = kitchen_for(@seed, night, @tries[night])
   @page = :briefing
+}
+
+// Each try at each night has a stream of its own. So a night can't be learned by heart, and doesn't
+// depend on what was played before it.
+fn kitchen_for(seed: i128, night: Night, try_number: Int) -> Kitchen {
+  var rng = random.stream(seed, (try_number - 1) * Night.all.size + Int(night))
+  Kitchen.new(night, rng.next())
 }

@@ -15,23 +15,32 @@ pub table Role | person: Person | start: Tile          | routine: [Kind] {
   porter       | :gus           | Tile { x: 1, y: 2 }  | [:board, :towel, :pan, :fridge, :tongs, :oven, :ladle]
 }
 
-// `habits` has the fixture that this cook usually takes for each part of the routine.
-pub type Cook { role: Role, habits: List<Fixture>, step_ticks: Size, part: Size = 0, goal: Fixture }
+// `habits` has the fixture that this cook usually takes for each part of the routine. Each cook has
+// their own `rng`, so that their choices don't depend on who finishes a chore first.
+pub type Cook {
+  role: Role,
+  habits: List<Fixture>,
+  step_ticks: Size,
+  part: Size = 0,
+  goal: Fixture,
+  rng: Rng,
+}
 
-pub fn Cook.new(role: Role, step_ticks: Size, edit rng: Rng) -> Cook {
+pub fn Cook.new(role: Role, step_ticks: Size, seed: i128) -> Cook {
+  var rng = random.stream(seed, Int(role))
   habits = role.routine.map(kind => any_fixture(kind, edit rng))
-  Cook { role, habits, step_ticks, goal: habits[0] }
+  Cook { role, habits, step_ticks, goal: habits[0], rng }
 }
 
 // Does this tick's part of the routine.
-pub fn Cook.act(edit self, edit room: Room, edit rng: Rng) {
+pub fn Cook.act(edit self, edit room: Room) {
   claim if (old room).is_dirty(:plate) { room.is_dirty(:plate) }
 
   // Wherever you stand, only another cook can keep this one waiting for the jar.
   claim if (old self).is_next_at_jar(old room) { Room.walk called or Room.start_job called }
 
   person = @role.person
-  if room.finish_job(person) is not none { return @choose_next_goal(edit rng) }
+  if room.finish_job(person) is not none { return @choose_next_goal() }
   if not room.is_free(person) { return }
 
   // The allergy order comes first, or a tool could be dirtied across the island while it's in use.
@@ -60,11 +69,11 @@ fn Cook.chore(self) -> Chore {
   }
 }
 
-fn Cook.choose_next_goal(edit self, edit rng: Rng) {
+fn Cook.choose_next_goal(edit self) {
   @part = (@part + 1) % @habits.size
   usual = @habits[@part]
   twin = usual.kind.fixtures().first_where(fixture => fixture != usual)
-  @goal = if twin is some(other) and rng.chance(chance_of_straying) { other } else { usual }
+  @goal = if twin is some(other) and @rng.chance(chance_of_straying) { other } else { usual }
 }
 
 fn any_fixture(kind: Kind, edit rng: Rng) -> Fixture {

@@ -2,19 +2,18 @@ import random
 import ./floor
 import ./floor { Direction }
 
-type Shift { room: Room, cooks: List<Cook>, rng: Rng }
+type Shift { room: Room, cooks: List<Cook> }
 
 fn Shift.new(roles: [Role], you: Tile, seed: Int) -> Shift {
-  var rng = random.new(seed)
-  cooks = roles.map(role => Cook.new(role, 3, edit rng))
+  cooks = roles.map(role => Cook.new(role, 3, seed))
   people = roles.map(role => (role.person, role.start)) + [(Person.you, you)]
-  Shift { room: Room.new(people), cooks, rng }
+  Shift { room: Room.new(people), cooks }
 }
 
 fn Shift.run(edit self, ticks: Int) {
   for _ in 0..ticks {
     @room.tick()
-    for edit cook in @cooks { cook.act(edit @room, edit @rng) }
+    for edit cook in @cooks { cook.act(edit @room) }
   }
 }
 
@@ -30,10 +29,9 @@ test "Ana takes sesame from the jar to a board, a fridge and a towel, and then w
 }
 
 test "a cook uses the other of a pair about one time in five" {
-  var rng = random.new(1), strayed = 0
-  var cook = Cook.new(:porter, 3, edit rng)
+  var cook = Cook.new(:porter, 3, 1), strayed = 0
   for _ in 0..7000 {
-    cook.choose_next_goal(edit rng)
+    cook.choose_next_goal()
     expect cook.goal.kind == cook.role.routine[cook.part]
     if cook.goal != cook.habits[cook.part] { strayed += 1 }
   }
@@ -124,7 +122,7 @@ test "wherever you stand, Ana has her hands in the jar within a second" {
 fn Cook.move_without_you(self, room: Room) -> (Tile, Chore?) {
   people =
     room.bodies.map((person, body) => (person, if person is :you { at_door } else { body.tile }))
-  var shift = Shift { room: Room.new(people), cooks: [self], rng: random.new(0) }
+  var shift = Shift { room: Room.new(people), cooks: [self] }
   shift.run(1)
   body = shift.room.bodies[@role.person]
   (body.tile, body.job?.chore)
@@ -143,7 +141,7 @@ test "however you hover around the jar, cooks go to it as if you weren't there" 
         none
       }
 
-      cook.act(edit room, edit shift.rng)
+      cook.act(edit room)
       body = room.bodies[person]
       if expected is some(move) { expect (body.tile, body.job?.chore) == move }
     }

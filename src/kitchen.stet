@@ -1,5 +1,4 @@
 // One night's service: the player's order, the cooks around it, and the guest who is waiting.
-import random { Rng }
 import ./chef
 import ./cooks { Cook }
 import ./floor { Direction, Fixture, Kind, Tile }
@@ -38,7 +37,6 @@ pub type Kitchen {
   pub readonly steps_done: Size = 0,
   pub readonly remakes: Size = 0,
   cooks: List<Cook>,
-  rng: Rng,
   waiting_commands: List<Command> = [],
   hands_dry_at: Size = 0,
   last_notice: (Notice, Size)? = none,
@@ -49,10 +47,9 @@ pub type Kitchen {
   }
 
 pub fn Kitchen.new(night: Night, seed: i128) -> Kitchen {
-  var rng = random.new(seed)
-  cooks = night.staff().map(role => Cook.new(role, night.cook_step, edit rng))
+  cooks = night.staff().map(role => Cook.new(role, night.cook_step, seed))
   people = night.staff().map(role => (role.person, role.start)) + [(Person.you, at_the_door)]
-  Kitchen { night, room: Room.new(people), cooks, rng }
+  Kitchen { night, room: Room.new(people), cooks }
 }
 
 pub fn Kitchen.next_step(self) -> Kind? { @night.recipe().get(@steps_done) }
@@ -86,7 +83,7 @@ pub fn Kitchen.tick(edit self) -> Outcome? {
 
   if @ticks_left() == 0 { return :guest_left }
   @room.tick()
-  for edit cook in @cooks { cook.act(edit @room, edit @rng) }
+  for edit cook in @cooks { cook.act(edit @room) }
 
   @move_player()
 }

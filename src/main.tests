@@ -51,3 +51,17 @@ test "--seed repeats what the cooks do" {
 
   expect drawn[0] == drawn[1] and drawn[0] != drawn[2]
 }
+
+test "without --seed, runs differ" {
+  run_as_written()
+  var drawn = Set<List<u8>>()
+  for _ in 0..4 {
+    Stdout.out.clear()
+    Stdin.after(1s, "\r\r")
+    Stdin.after(30s, "qq")
+    expect main() == 0
+    drawn.add(Stdout.out)
+  }
+
+  expect drawn.size > 1
+}

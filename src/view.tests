@@ -200,6 +200,25 @@ test "the guest goes home if nothing is served" {
   expect game.screen().contains("gone home hungry")
 }
 
+// Unlike `wait`, this can stop between two ticks.
+fn Game.wait_hundredths(edit self, count: Int) {
+  for _ in 0..count {
+    @session.advance(10ms)
+    _ = @screen()
+  }
+}
+
+test "a step that's taken just after Enter is as early, however long the briefing was read" {
+  var game = Game { app: App.new(7), session: ui.Session.new((80, 24)) }
+  game.press("\r")
+  game.wait_hundredths(each(100, 107))
+  game.press("\r")
+  game.wait_hundredths(5)
+  game.press("w")
+  game.wait_hundredths(20)
+  expect game.app.kitchen.room.bodies_at(1)[:you].tile == Tile { x: 5, y: 6 }
+}
+
 // A game on each of the pages.
 fn games_on_every_page() -> List<Game> {
   var game = Game { app: App.new(1), session: ui.Session.new((80, 24)) }

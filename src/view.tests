@@ -219,6 +219,41 @@ test "a step that's taken just after Enter is as early, however long the briefin
   expect game.app.kitchen.room.bodies_at(1)[:you].tile == Tile { x: 5, y: 6 }
 }
 
+// Presses random keys at random moments, and returns the screen as it was before each.
+fn Game.fidget(edit self, seed: Int) -> List<Text> {
+  var rng = random.new(seed), screens = List<Text>()
+  keys = "wasd p\r".char_list()
+  for _ in 0..20 {
+    @wait_hundredths(rng.below(30))
+    screens.push(@screen())
+    @press("{keys[rng.below(keys.size)]}")
+  }
+
+  screens
+}
+
+test "the same keys at the same moments draw the same try, whenever it was begun" {
+  var lost = Game.new()
+  lost.wait(701)
+  for original in [Game { app: App.new(1), session: ui.Session.new((80, 24)) }, lost] {
+    for delay in 0..10 {
+      var prompt = copy original, reader = copy original, skipper = copy original
+      for _ in 0..2 {
+        prompt.press("\r")
+        reader.wait_hundredths(delay)
+        reader.press("\r")
+      }
+
+      // Keys that arrive together get past the briefing before it has been drawn.
+      skipper.wait_hundredths(delay)
+      skipper.press("\r\r")
+
+      screens = prompt.fidget(delay)
+      expect reader.fidget(delay) == screens and skipper.fidget(delay) == screens
+    }
+  }
+}
+
 // A game on each of the pages.
 fn games_on_every_page() -> List<Game> {
   var game = Game { app: App.new(1), session: ui.Session.new((80, 24)) }

@@ -27,7 +27,10 @@ pub fn show(edit app: App) {
       return ui.text("Please make the terminal at least {layout.columns} by {layout.rows}.")
     }
 
-    if ui.every("tick", 1s / ticks_per_second) { app.tick() }
+    // The beat starts afresh with each try, so the same key at the same moment gets the same tick.
+    is_under_way = app.page is :cooking | :paused(_) | :replay(_)
+    if is_under_way and ui.every("tick", 1s / ticks_per_second) { app.tick() }
+
     ui.canvas((edit frame) => {
       layout.fill(edit frame)
       frame.put_frame((columns - layout.columns) / 2, (rows - layout.rows) / 2, draw_page(app))

@@ -1,13 +1,7 @@
 # Notes
 
 ## Open questions
-- The brief doesn't say whether the kitchen waits for the player. It's "hectic", so it runs in real
-  time.
-- The brief doesn't say whether carrying the plate counts as touching it. Here it doesn't: the plate
-  travels under a cover, so dirty hands can still be washed before they spoil it.
-- Does rule 6 have to hold in any crowd? Five people on one tile at either end of the island's row
-  would hide the ladle or the tongs until they part, leaving only the "Just now" list to tell of a
-  glow there. Smaller crowds hide part of a fixture. The alternative is to draw a crowd on two rows.
+None.
 
 ## Rules that must always hold
 1. Sesame gets onto a thing only when it touches something that has sesame on it, and things touch
@@ -24,9 +18,11 @@
    same moments, whatever you did before it.
 
 ## Other rules that a player would notice
+- The kitchen runs in real time, and doesn't wait for your keys.
+- Carrying the plate isn't touching it, so dirty hands can still be washed before they spoil it.
 - Sesame passes both ways in a touch. A thing that's already dirty doesn't glow again.
 - The "Just now" list names the five newest glows, with the newest last.
-- People who share a tile are drawn side by side, and others in that row shift to make room.
+- People who share a tile are drawn side by side on one row, and others in it shift to make room.
 - A cooking step puts your hands on the station. Then the tool touches the food, or at a fridge or
   the oven, your hands do. A job can't be abandoned once it has begun.
 - Up to three keys can wait their turn. Those that are still waiting when a job begins are dropped,

@@ -20,6 +20,9 @@ than the last, and quick service earns stars.
 | R | Play a night again, once it's over |
 | Q | Quit. In the middle of a night, press it twice |
 
+People who share a tile are drawn on one row, so a crowd can hide a fixture for a moment. The
+"Just now" list then tells of its glow.
+
 ## What's proved
 The game keeps a log of every touch and wash, and the proofs work outward from it.
 

@@ -4,6 +4,8 @@
 None.
 
 ## Rules that must always hold
+Those about a plate or a dish hold for each of Saturday's orders.
+
 1. Sesame gets onto a thing only when it touches something that has sesame on it, and things touch
    only when they're in the same place.
 2. A trace stays until that very thing is washed.
@@ -16,6 +18,9 @@ None.
 8. No cook ever waits for the jar because of where you're standing.
 9. With the same seed, the same try at the same night goes the same way for the same keys at the
    same moments, whatever you did before it.
+10. A saved record is never lost, and is only replaced by a better one that was really played, even
+    if the game is killed or two are open at once.
+11. A seed keeps its tries at Monday to Friday. Adding a night doesn't change them.
 
 ## Other rules that a player would notice
 - The kitchen runs in real time, and doesn't wait for your keys.
@@ -38,11 +43,12 @@ None.
   they use the other of a pair.
 - Those habits and choices depend only on the seed, the night, and which try at that night it is.
   You can delay a cook, but not change where any of them goes next.
-- A night's tries are counted from the start of the program, on through later weeks. A remade order
-  is part of the same try. Without `--seed`, each run has a new seed.
+- A night's tries are counted from the start of the program, on through later weeks. A try counts
+  once its kitchen has started, and a remade order is part of the same try. Without `--seed`, each
+  run has a new seed.
 - Washing your hands takes 2 seconds, and scrubbing takes 4. Neither touches anything else.
 - Wet hands can't cook. They dry in 5 seconds, or on a towel.
-- The order comes in after 10 seconds. Until then you can walk and wash, but not cook.
+- A night's first order comes in after 10 seconds. Until then you can walk and wash, but not cook.
 - You can show the chef the plate at any time. A spoiled one is rejected. A clean one that isn't
   finished is handed back as it is, which isn't a rejection.
 - When Space or E is refused, a message says why for 2.5 seconds. It goes sooner if you do something
@@ -51,6 +57,32 @@ None.
   wait carries on.
 - The clock stops during a replay, during a pause, and while the terminal is too small. A pause
   hides the kitchen. While the terminal is too small, the only key that works is Q.
-- A dish earns three stars within the night's par, two within 10 seconds more, and otherwise one.
+- A dish earns three stars within its order's par, two within 10 seconds more, and otherwise one.
   If the guest's patience runs out, the night is played again.
-- Every try at a night starts in a clean kitchen. Nothing is saved when you quit.
+- Every try at a night starts in a clean kitchen.
+- The keys 1 to 6 work only on a briefing or a result page.
+- A week's stars are Monday's to Friday's. They're cleared only by Enter after Saturday is served.
+  Friday's page speaks of a whole week only if all five were served in it.
+
+### Saturday
+- There are eight orders, with Friday's cooks at Friday's pace. Monday's to Thursday's dishes each
+  come twice, never twice running, in a sequence that depends only on the seed and the try.
+- Each later order comes the moment that the last is served, on a fresh plate, which shows no suds.
+  Nothing else changes, and keys that are waiting still count.
+- A served dish's time and stars are shown for 4 seconds, on a row that no other message uses.
+- Each order has its own clock and its own takes, and 90 seconds of patience. Par is 19 seconds for
+  the salad, 24 for the soup, 30 for the salmon and 38 for the noodles.
+- A rejection's list may reach back through earlier orders, so its times count from the start of
+  the night. Only the order in hand is remade.
+- The night is lost when any guest leaves. Won or lost, its page lists and totals the served orders.
+
+### Records
+- A weeknight's record is its fewest seconds. Saturday's is its most stars, and then its fewest
+  seconds, adding up the whole seconds of each order. A tie, a lost night and a run with `--seed`
+  set none.
+- The records are read again whenever a briefing or a result page opens, so a result is only new if
+  it also beats what another open game has saved.
+- If the records can't be read, understood or saved, what's there is left untouched, and those pages
+  say that records aren't being kept. They say so until the records can be read again or, after a
+  failed save, until one is saved.
+- A result that couldn't be saved isn't called a record, and isn't saved later.

@@ -172,6 +172,32 @@ test "a try goes the same way for the same keys, whatever came before it" {
   expect remakes >= 8 and losses >= 8 and weeks >= 8
 }
 
+// A number that changes if anything is touched or washed at another time, or in another order.
+fn fingerprint(log: [Event]) -> u64 {
+  var hash: u64 = 0
+  for byte in "{log}".bytes { hash = (hash * 31 + u64(byte)) % 1_000_000_007 }
+  hash
+}
+
+test "a seed keeps its first three tries at each weeknight" {
+  found = [Night.monday, :tuesday, :wednesday, :thursday, :friday].map(night => {
+    List.filled_by(3, earlier_tries => {
+      var app = straight_to(7, night, earlier_tries)
+      app.wander(earlier_tries)
+      fingerprint(app.kitchen.room.traces.log)
+    })
+  })
+
+  // These were taken when the week ended on Friday.
+  expect found == [
+    [485827765, 665110078, 423603390],
+    [472620593, 856771505, 346980388],
+    [715963725, 764164030, 446039322],
+    [271444832, 500402667, 19478065],
+    [337787212, 29305659, 453196097],
+  ]
+}
+
 test "keys that are pressed during a pause do nothing afterward" {
   var app = at_first_briefing()
   start = app.kitchen.room.bodies[:you].tile

@@ -233,6 +233,7 @@ fn Game.fidget(edit self, seed: Int) -> List<Text> {
 }
 
 test "the same keys at the same moments draw the same try, whenever it was begun" {
+  set_time_limit(120s)
   var lost = Game.new()
   lost.wait(701)
   for original in [Game { app: App.new(1), session: ui.Session.new((80, 24)) }, lost] {

@@ -75,7 +75,7 @@ fn App.conclude(edit self, outcome: Outcome) {
   match outcome {
     :served => {
       edit best = @best_stars.get_or_insert(@kitchen.night, 0)
-      best = max(best, @kitchen.night.stars(@kitchen.seconds_waited()))
+      best = max(best, @kitchen.order.stars(@kitchen.seconds_waited()))
       @page = :served
     }
     :guest_left => @page = :guest_left

@@ -126,7 +126,8 @@ fn Audit.end_chore(edit self, person: Person, chore: Chore, fixture: Fixture) ->
 fn Audit.catch_up(edit self, kitchen: Kitchen, actions: [Action]) {
   room = kitchen.room
   expect room.traces.log[@events_seen..].map(event => event.action) == actions
-  expect kitchen.steps_done == @cooked.size and @cooked == kitchen.night.recipe()[..@cooked.size]
+  expect kitchen.steps_done == @cooked.size
+    and @cooked == kitchen.order.dish.recipe()[..@cooked.size]
   for event in room.traces.log[@events_seen..] {
     expect event.time == room.now()
     match event.action {
@@ -181,7 +182,8 @@ fn play_and_audit(night: Night, seed: Int) -> List<Int> {
         audit.catch_up(kitchen, [:wash(:plate)])
       }
       :served => {
-        expect not audit.dirty.has(:plate) and kitchen.steps_done == night.recipe().size
+        expect not audit.dirty.has(:plate)
+          and kitchen.steps_done == kitchen.order.dish.recipe().size
         return rejections
       }
       :guest_left => return rejections

@@ -4,7 +4,7 @@ import ./floor { Fixture, Kind }
 import ./glow { Glow }
 import ./kitchen { Kitchen }
 import ./layout
-import ./nights { Night }
+import ./orders { Dish }
 import ./room { ticks_per_second }
 import ./scene { Scene }
 import ./styles
@@ -24,7 +24,7 @@ pub fn draw(edit frame: Frame, kitchen: Kitchen) {
     wanted: if kitchen.ticks_until_order() == 0 { wanted } else { none },
   })
 
-  draw_ticket(edit frame, kitchen.night, kitchen.steps_done, kitchen.remakes)
+  draw_ticket(edit frame, kitchen.order.dish, kitchen.steps_done, kitchen.remakes)
   draw_glow_list(edit frame, glows)
   draw_clock(edit frame, kitchen)
   (message, style) = status(kitchen)
@@ -52,23 +52,23 @@ pub fn hides_faded_traces(frame: Frame, one: Kitchen, other: Kitchen) -> ProofOn
 
 // Shows the kitchen and the ticket before anyone moves, so that the player can plan a route.
 pub fn draw_briefing(edit frame: Frame, kitchen: Kitchen) {
-  night = kitchen.night
+  order = kitchen.order
   layout.put_scene(edit frame, Scene { time: 0, bodies: kitchen.room.bodies, glows: Map() })
-  draw_ticket(edit frame, kitchen.night, kitchen.steps_done, kitchen.remakes)
-  frame.put(1, layout.message_row, words.briefing(night), styles.heading)
-  terms = "The guest will wait {night.patience}s. Serve within {night.par}s for every star."
+  draw_ticket(edit frame, kitchen.order.dish, kitchen.steps_done, kitchen.remakes)
+  frame.put(1, layout.message_row, words.briefing(kitchen.night), styles.heading)
+  terms = "The guest will wait {order.patience}s. Serve within {order.par}s for every star."
   frame.put(1, layout.message_row + 1, terms, styles.plain)
   layout.put_keys(edit frame, [("Enter", "start"), ("Q", "quit")])
 }
 
-fn draw_ticket(edit frame: Frame, night: Night, steps_done: Size, remakes: Size) {
+fn draw_ticket(edit frame: Frame, dish: Dish, steps_done: Size, remakes: Size) {
   paper = styles.paint(16, 254)
   remake = if remakes > 0 { "  take {remakes + 1}" } else { "" }
   var lines: List<(Text, Style)> = [
     (" NO SESAME!{remake}", styles.alarm),
-    (" {night.dish}", Style { ..paper, bold: true }),
+    (" {dish.title}", Style { ..paper, bold: true }),
   ]
-  for step, kind in night.recipe() + [Kind.door] {
+  for step, kind in dish.recipe() + [Kind.door] {
     lines.push(
       if step < steps_done {
         (" ✓ {words.task(kind)}", styles.paint(244, 254))
@@ -105,13 +105,13 @@ fn draw_clock(edit frame: Frame, kitchen: Kitchen) {
     )
   }
 
-  night = kitchen.night
-  left = seconds_until(kitchen, night.patience)
-  stars = night.stars(kitchen.seconds_waited())
+  order = kitchen.order
+  left = seconds_until(kitchen, order.patience)
+  stars = order.stars(kitchen.seconds_waited())
   style = if left <= urgent_seconds { styles.bad } else { styles.good }
-  frame.put(1, layout.message_row, "Guest {bar(left, night.patience, 42)} {left}s", style)
+  frame.put(1, layout.message_row, "Guest {bar(left, order.patience, 42)} {left}s", style)
 
-  prize = "{words.stars(stars)} for {seconds_until(kitchen, night.deadline(stars))}s more"
+  prize = "{words.stars(stars)} for {seconds_until(kitchen, order.deadline(stars))}s more"
   frame.put(layout.side_column, layout.message_row, prize, styles.heading)
 }
 

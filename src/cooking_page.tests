@@ -1,4 +1,5 @@
 // Plays at random, and reads the glows back off the screen as a player would.
+import ./nights { Night }
 import ./play { Wanderer }
 import ./things { Person, sesame }
 

@@ -3,6 +3,7 @@ import ./chef
 import ./cooks { Cook }
 import ./floor { Direction, Fixture, Kind, Tile }
 import ./nights { Night }
+import ./orders { Order }
 import ./room { Chore, Room, ticks_per_second }
 import ./things { Person, Thing }
 import ./traces { Link, leads_to }
@@ -34,6 +35,7 @@ pub type Notice =
 pub type Kitchen {
   pub readonly night: Night,
   pub readonly room: Room,
+  pub readonly order: Order,
   pub readonly steps_done: Size = 0,
   pub readonly remakes: Size = 0,
   cooks: List<Cook>,
@@ -49,15 +51,15 @@ pub type Kitchen {
 pub fn Kitchen.new(night: Night, seed: i128) -> Kitchen {
   cooks = night.staff().map(role => Cook.new(role, night.cook_step, seed))
   people = night.staff().map(role => (role.person, role.start)) + [(Person.you, at_the_door)]
-  Kitchen { night, room: Room.new(people), cooks }
+  Kitchen { night, room: Room.new(people), order: night.order(), cooks }
 }
 
-pub fn Kitchen.next_step(self) -> Kind? { @night.recipe().get(@steps_done) }
+pub fn Kitchen.next_step(self) -> Kind? { @order.dish.recipe().get(@steps_done) }
 pub fn Kitchen.wet_ticks_left(self) -> Int { max(@hands_dry_at - @room.now(), 0) }
 pub fn Kitchen.ticks_until_order(self) -> Int { max(order_time - @room.now(), 0) }
 pub fn Kitchen.ticks_waited(self) -> Int { max(@room.now() - order_time, 0) }
 pub fn Kitchen.seconds_waited(self) -> Int { @ticks_waited().ceil_div(ticks_per_second) }
-pub fn Kitchen.ticks_left(self) -> Int { @night.patience * ticks_per_second - @ticks_waited() }
+pub fn Kitchen.ticks_left(self) -> Int { @order.patience * ticks_per_second - @ticks_waited() }
 
 // Why the last command did nothing, for a short while, and only as long as that's still so.
 pub fn Kitchen.notice(self) -> Notice? {
@@ -91,9 +93,9 @@ pub fn Kitchen.tick(edit self) -> Outcome? {
 // Whether the night may end this way, as things are now.
 pub spec fn Kitchen.warrants(self, outcome: Outcome) -> Bool {
   match outcome {
-    :served => not @room.is_dirty(:plate) and @steps_done >= @night.recipe().size
+    :served => not @room.is_dirty(:plate) and @steps_done >= @order.dish.recipe().size
     :rejected(trail) => @room.is_dirty(:plate) and leads_to(@room.traces.log, trail, :plate)
-    :guest_left => @room.traces.now == order_time + @night.patience * ticks_per_second
+    :guest_left => @room.traces.now == order_time + @order.patience * ticks_per_second
   }
 }
 
@@ -169,7 +171,7 @@ fn Kitchen.start_job(edit self, chore: Chore) {
 }
 
 fn Kitchen.present_plate(edit self) -> Outcome? {
-  claim (result is none) == (not @room.is_dirty(:plate) and @steps_done < @night.recipe().size)
+  claim (result is none) == (not @room.is_dirty(:plate) and @steps_done < @order.dish.recipe().size)
 
   match chef.inspect(@room.traces, is_cooked: @next_step() is none) {
     :served => :served

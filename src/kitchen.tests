@@ -1,5 +1,6 @@
 import ./floor { step_toward }
 import ./glow { glows }
+import ./orders { Dish }
 import ./play { Wanderer, perform, perform_at, wait }
 
 // Monday's salad, which has just been ordered, with the kitchen to yourself.
@@ -93,9 +94,9 @@ test "wet hands can't cook until they've dried in the air" {
 }
 
 test "hands stay wet for just five seconds, at any kind of station" {
-  step = each(0..Night.friday.recipe().size)
-  station = Night.friday.recipe()[step].fixtures()[0]
-  var kitchen = Kitchen { ..alone(), night: :friday, steps_done: step }
+  step = each(0..Dish.banquet.recipe().size)
+  station = Dish.banquet.recipe()[step].fixtures()[0]
+  var kitchen = Kitchen { ..alone(), order: Night.friday.order(), steps_done: step }
   kitchen.use_each([:top_sink])
   dry_at = kitchen.room.now() + 50
   kitchen.use_each([station])
@@ -175,7 +176,7 @@ test "whatever was pressed, you do nothing new half a second after the last key"
 
 test "the guest leaves when their patience runs out" {
   var kitchen = alone()
-  wait(edit kitchen, Night.monday.patience * 10)
+  wait(edit kitchen, kitchen.order.patience * 10)
   expect kitchen.tick() == :guest_left
 }
 

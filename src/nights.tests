@@ -7,12 +7,17 @@ const seeds = 40
 fn stars_earned(bot: Bot, night: Night) -> List<Int> {
   List.filled_by(seeds, seed => {
     var kitchen = Kitchen.new(night, seed)
-    if bot.play(edit kitchen) is :served { night.stars(kitchen.seconds_waited()) } else { 0 }
+    if bot.play(edit kitchen) is :served {
+      kitchen.order.stars(kitchen.seconds_waited())
+    } else {
+      0
+    }
   })
 }
 
 test "a dish loses a star just after par, and another ten seconds later" {
-  expect [0, 15, 16, 25, 26, 60].map(seconds => Night.monday.stars(seconds)) == [3, 3, 2, 2, 1, 1]
+  salad = Kitchen.new(:monday, 0).order
+  expect [0, 15, 16, 25, 26, 60].map(seconds => salad.stars(seconds)) == [3, 3, 2, 2, 1, 1]
 }
 
 test "a player who remembers always serves the dish, mostly for every star" {

@@ -2,7 +2,8 @@
 import extra/tui { Frame, Style }
 import ./kitchen { Kitchen }
 import ./layout
-import ./nights { Night, max_stars }
+import ./nights { Night }
+import ./orders { max_stars }
 import ./styles
 import ./words
 
@@ -33,8 +34,9 @@ table review(stars: Int) -> Str {
 
 pub fn draw_served(edit frame: Frame, kitchen: Kitchen, best: Map<Night, Int>) {
   night = kitchen.night
-  stars = night.stars(kitchen.seconds_waited())
-  headline = "{night.dish}, served clean in {kitchen.seconds_waited()}s  {words.stars(stars)}"
+  stars = kitchen.order.stars(kitchen.seconds_waited())
+  headline =
+    "{kitchen.order.dish.title}, served clean in {kitchen.seconds_waited()}s  {words.stars(stars)}"
   draw_table(edit frame, full_plate, headline, styles.good, review(stars))
   draw_week(edit frame, best)
 
@@ -74,7 +76,8 @@ fn draw_table(edit frame: Frame, picture: [Str], headline: Str, style: Style, re
 
 fn draw_week(edit frame: Frame, best: Map<Night, Int>) {
   for row, night in Night.all {
-    line = night.title.pad_end(11) + night.dish.pad_end(18) + words.stars(best.get(night) else 0)
+    dish = night.order().dish
+    line = night.title.pad_end(11) + dish.title.pad_end(18) + words.stars(best.get(night) else 0)
     style = if best.has(night) { styles.heading } else { styles.faint }
     layout.put_centered(edit frame, week_row + row, line, style)
   }

@@ -1,7 +1,8 @@
 // What the game calls things, and what it says to the player.
 import ./floor { Kind }
 import ./kitchen { Notice }
-import ./nights { Night, max_stars }
+import ./nights { Night }
+import ./orders { max_stars }
 import ./room { Chore }
 import ./things { Thing }
 

@@ -4,7 +4,7 @@ import ./kitchen { Command, Kitchen, Outcome }
 import ./nights { Night }
 import ./replay { Replay }
 
-pub type Input = play(Command) | confirm | pause | retry | quit
+pub type Input = play(Command) | choose(Night) | confirm | pause | retry | quit
 
 // `paused` holds the replay that it interrupted, if there was one.
 pub type Page =
@@ -16,14 +16,14 @@ pub type Page =
   | served
   | guest_left
 
-// `tries` counts the tries begun at each night since the program started, through every week.
+// `tries` counts the kitchens started for each night since the program began, through every week.
 pub type App {
   pub readonly page: Page = :welcome,
   pub readonly kitchen: Kitchen,
   pub readonly best_stars: Map<Night, Int> = Map(),
   pub readonly has_quit: Bool = false,
   seed: i128,
-  tries: Map<Night, Int>,
+  tries: Map<Night, Int> = Map(),
 }
   // Whatever is pressed, the page that the player sees is true of the plate that they're holding.
   claim if @page is :served { @kitchen.warrants(:served) }
@@ -32,9 +32,7 @@ pub type App {
   }
   claim if @page is :guest_left { @kitchen.warrants(:guest_left) }
 
-pub fn App.new(seed: i128) -> App {
-  App { kitchen: kitchen_for(seed, :monday, 1), seed, tries: Map.of_pairs([(:monday, 1)]) }
-}
+pub fn App.new(seed: i128) -> App { App { kitchen: kitchen_for(seed, :monday, 1), seed } }
 
 pub fn App.handle(edit self, input: Input) {
   // One stray key can't end the game in the middle of a night.
@@ -48,7 +46,11 @@ pub fn App.handle(edit self, input: Input) {
     (:replay(replay), :pause | :quit) => @page = :paused(replay)
     (_, :quit) => @has_quit = true
     (:welcome, :confirm) => @page = :briefing
-    (:briefing, :confirm) | (:paused(none), :confirm | :pause) => @page = :cooking
+    (:briefing, :confirm) => {
+      @tries.increment(@kitchen.night)
+      @page = :cooking
+    }
+    (:paused(none), :confirm | :pause) => @page = :cooking
     (:paused(some(replay)), :confirm | :pause) => @page = :replay(replay)
     (:cooking, :play(command)) => @kitchen.press(command)
     (:replay(_), :play(:walk(direction))) => if edit @page is :replay(replay) {
@@ -60,6 +62,7 @@ pub fn App.handle(edit self, input: Input) {
     }
     (:served, :confirm) => @move_on()
     (:served, :retry) | (:guest_left, :confirm | :retry) => @begin(@kitchen.night)
+    (:briefing | :served | :guest_left, :choose(night)) => @begin(night)
     else => {}
   }
 }
@@ -90,8 +93,7 @@ fn App.move_on(edit self) {
 }
 
 fn App.begin(edit self, night: Night) {
-  @tries.increment(night)
-  @kitchen = kitchen_for(@seed, night, @tries[night])
+  @kitchen = kitchen_for(@seed, night, (@tries.get(night) else 0) + 1)
   @page = :briefing
 }
 

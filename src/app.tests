@@ -205,3 +205,19 @@ test "keys that are pressed during a pause do nothing afterward" {
   app.tick()
   expect app.page is :cooking and app.kitchen.room.bodies[:you].tile == start
 }
+
+test "looking at a briefing uses up no try, and starting its kitchen does" {
+  var app = at_first_briefing(7)
+  night = each(Night.all)
+  for earlier_tries in 0..3 {
+    for chosen in Night.all[..] + [night, night] { app.handle(:choose(chosen)) }
+    expect app.preview() == straight_to(7, night, earlier_tries).preview()
+    app.let_guest_leave()
+  }
+}
+
+test "choosing a night keeps the week's stars" {
+  var app = straight_to(1, :wednesday, 0)
+  app.handle(:choose(each(Night.all)))
+  expect app.best_stars == Map.of_pairs([(Night.monday, 3), (:tuesday, 3)])
+}

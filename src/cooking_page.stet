@@ -58,7 +58,7 @@ pub fn draw_briefing(edit frame: Frame, kitchen: Kitchen) {
   frame.put(1, layout.message_row, words.briefing(kitchen.night), styles.heading)
   terms = "The guest will wait {order.patience}s. Serve within {order.par}s for every star."
   frame.put(1, layout.message_row + 1, terms, styles.plain)
-  layout.put_keys(edit frame, [("Enter", "start"), ("Q", "quit")])
+  layout.put_keys(edit frame, [("Enter", "start"), layout.night_keys, ("Q", "quit")])
 }
 
 fn draw_ticket(edit frame: Frame, dish: Dish, steps_done: Size, remakes: Size) {

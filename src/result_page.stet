@@ -40,29 +40,21 @@ pub fn draw_served(edit frame: Frame, kitchen: Kitchen, best: Map<Night, Int>) {
   draw_table(edit frame, full_plate, headline, styles.good, review(stars))
   draw_week(edit frame, best)
 
-  if night.next() is some(next) {
-    return layout.put_keys(edit frame, [
-      ("Enter", "on to {next.title}"),
-      ("R", "retry"),
-      ("Q", "quit"),
-    ])
+  if night is :friday and Night.all.all(weeknight => best.has(weeknight)) {
+    total = "{best.values().sum()} of {Night.all.size * max_stars} stars"
+    praise = "A whole week, and not one seed. {total}!"
+    layout.put_centered(edit frame, layout.message_row, praise, styles.good)
   }
 
-  total = "{best.values().sum()} of {Night.all.size * max_stars} stars"
-  layout.put_centered(
-    edit frame,
-    layout.message_row,
-    "A whole week, and not one seed. {total}!",
-    styles.good,
-  )
-  layout.put_keys(edit frame, [("Enter", "start a new week"), ("R", "retry"), ("Q", "quit")])
+  onward = if night.next() is some(next) { "on to {next.title}" } else { "start a new week" }
+  layout.put_keys(edit frame, [("Enter", onward), ("R", "retry"), layout.night_keys, ("Q", "quit")])
 }
 
 pub fn draw_guest_left(edit frame: Frame, best: Map<Night, Int>) {
   remark = "\"Never mind. I have crackers in the car.\""
   draw_table(edit frame, empty_place, "The guest has gone home hungry", styles.bad, remark)
   draw_week(edit frame, best)
-  layout.put_keys(edit frame, [("Enter", "try again"), ("Q", "quit")])
+  layout.put_keys(edit frame, [("Enter", "try again"), layout.night_keys, ("Q", "quit")])
 }
 
 fn draw_table(edit frame: Frame, picture: [Str], headline: Str, style: Style, remark: Str) {

@@ -45,6 +45,11 @@ table input_for(key: Key) -> Input? {
   :down or :char('s' | 'S')         => :play(:walk(:down))
   :char(' ')                        => :play(:use)
   :char('e' | 'E')                  => :play(:scrub)
+  :char('1')                        => :choose(:monday)
+  :char('2')                        => :choose(:tuesday)
+  :char('3')                        => :choose(:wednesday)
+  :char('4')                        => :choose(:thursday)
+  :char('5')                        => :choose(:friday)
   :enter                            => :confirm
   :char('r' | 'R')                  => :retry
   :escape or :char('p' | 'P' | '?') => :pause

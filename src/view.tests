@@ -1,6 +1,7 @@
 // These tests type into the whole game, with no terminal.
 import random
 import ./floor { Fixture, Tile, step_toward }
+import ./nights { Night }
 
 type Game { app: App, session: ui.Session }
 
@@ -276,7 +277,7 @@ test "while the terminal is too small, every page waits, and only Q does anythin
   for original in games_on_every_page() {
     var undisturbed = copy original
     undisturbed.wait(5)
-    for key in "wasd e\rpr?\x1b".chars {
+    for key in "wasd e\rpr?\x1b3".chars {
       var game = copy original
       game.resize((79, 24))
       game.press("{key}")
@@ -290,6 +291,38 @@ test "while the terminal is too small, every page waits, and only Q does anythin
     undisturbed.press("qq")
     expect undisturbed.session.has_quit()
   }
+}
+
+test "a digit chooses a night on a briefing or a result page, and does nothing elsewhere" {
+  for original in games_on_every_page() {
+    can_choose = original.app.page is :briefing | :served | :guest_left
+    for digit in 0..=9 {
+      var game = copy original
+      expect game.screen().contains("1-5 choose a night") == can_choose
+      game.press("{digit}")
+      if can_choose and Night.all.get(digit - 1) is some(night) {
+        expect game.app.page is :briefing and game.screen().lines()[0].contains(night.title)
+      } else {
+        expect game.app.page == original.app.page
+        expect game.app.kitchen.night == :monday
+        expect game.app.kitchen.room == original.app.kitchen.room
+      }
+    }
+  }
+}
+
+test "after a look at several briefings, Tuesday is still the first try at it" {
+  var game = Game { app: App.new(7), session: ui.Session.new((80, 24)) }, glowed = List<Text>()
+  game.press("\r32622\r")
+  while glowed.size < 4 {
+    game.wait(1)
+    for line in game.screen().lines()[14..19] {
+      beside = line.char_list()[layout.side_column - 2..].map(char => "{char}").join("").trim()
+      if beside.strip_prefix("∴ ") is some(name) { glowed.push_unique(name) }
+    }
+  }
+
+  expect glowed == ["Ana's hands", "bottom board", "top fridge handle", "top towel"]
 }
 
 test "a pause stops the clock, and hides the kitchen" {

@@ -9,3 +9,4 @@ limits src/main.stet
   only src/kitchen may use src/chef.inspect
   only src/kitchen may use src/room.Room.wash_plate
   only src/app may use src/kitchen.Kitchen.remake
+  only src/app may use src/kitchen.Kitchen.take_next_order

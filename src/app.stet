@@ -1,7 +1,7 @@
 // Which page the game is on, and what each input does there. It knows nothing of the screen.
 import random
 import ./kitchen { Command, Kitchen, Outcome }
-import ./nights { Night }
+import ./nights { Night, weeknights }
 import ./replay { Replay }
 
 pub type Input = play(Command) | choose(Night) | confirm | pause | retry | quit
@@ -76,9 +76,13 @@ fn App.conclude(edit self, outcome: Outcome) {
   proved require @kitchen.warrants(outcome)
 
   match outcome {
+    :served if not @kitchen.orders_to_come.is_empty() => @kitchen.take_next_order()
     :served => {
-      edit best = @best_stars.get_or_insert(@kitchen.night, 0)
-      best = max(best, @kitchen.order.stars(@kitchen.seconds_waited()))
+      if weeknights.has(@kitchen.night) {
+        edit best = @best_stars.get_or_insert(@kitchen.night, 0)
+        best = max(best, @kitchen.serving().stars)
+      }
+
       @page = :served
     }
     :guest_left => @page = :guest_left
@@ -98,8 +102,15 @@ fn App.begin(edit self, night: Night) {
 }
 
 // Each try at each night has a stream of its own. So a night can't be learned by heart, and doesn't
-// depend on what was played before it.
+// depend on what was played before it. The weeknights share the streams from 0 up, so Saturday
+// has those below.
 fn kitchen_for(seed: i128, night: Night, try_number: Int) -> Kitchen {
-  var rng = random.stream(seed, (try_number - 1) * Night.all.size + Int(night))
+  stream = if night is :saturday {
+    -try_number
+  } else {
+    (try_number - 1) * weeknights.size + Int(night)
+  }
+
+  var rng = random.stream(seed, stream)
   Kitchen.new(night, rng.next())
 }

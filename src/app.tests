@@ -1,5 +1,6 @@
 import random
 import ./bots { Bot }
+import ./orders { Dish }
 import ./play { Wanderer }
 import ./room { Room }
 import ./traces { Event }
@@ -11,15 +12,17 @@ fn at_first_briefing(seed: Int = 1) -> App {
 }
 
 // Has a bot play the night, which must have begun.
-fn App.play(edit self, bot: Bot) { @conclude(bot.play(edit @kitchen)) }
+fn App.play(edit self, bot: Bot) {
+  while @page is :cooking { @conclude(bot.play(edit @kitchen)) }
+}
 
-test "a week runs from Monday to Friday, and then starts afresh" {
+test "a week runs from Monday to Saturday, with stars for five nights, and then starts afresh" {
   var app = at_first_briefing()
   for night in Night.all {
     expect app.page is :briefing and app.kitchen.night == night
     app.handle(:confirm)
     app.play(:attentive)
-    expect app.page is :served and app.best_stars.size == Int(night) + 1
+    expect app.page is :served and app.best_stars.size == min(Int(night) + 1, 5)
     app.handle(:confirm)
   }
 
@@ -165,7 +168,7 @@ test "a try goes the same way for the same keys, whatever came before it" {
       remakes += app.kitchen.remakes
       if app.page is :guest_left { losses += 1 }
       app.handle(if rng.chance(0.3) { :retry } else { :confirm })
-      if night is :friday and app.kitchen.night is :monday { weeks += 1 }
+      if night is :saturday and app.kitchen.night is :monday { weeks += 1 }
     }
   }
 
@@ -220,4 +223,27 @@ test "choosing a night keeps the week's stars" {
   var app = straight_to(1, :wednesday, 0)
   app.handle(:choose(each(Night.all)))
   expect app.best_stars == Map.of_pairs([(Night.monday, 3), (:tuesday, 3)])
+}
+
+test "Saturday's dishes come in a sequence that changes with the seed and the try" {
+  var by_seed = Set<List<Dish>>(), by_try = Set<List<Dish>>(), app = at_saturday(7)
+  for seed in 0..20 {
+    by_seed.add(at_saturday(seed).dishes())
+    by_try.add(app.dishes())
+    app.let_guest_leave()
+    app.handle(:confirm)
+  }
+
+  expect by_seed.size > 15 and by_try.size > 15
+}
+
+fn at_saturday(seed: Int) -> App {
+  var app = at_first_briefing(seed)
+  app.handle(:choose(:saturday))
+  app
+}
+
+// The dishes of the try that's about to begin.
+fn App.dishes(self) -> List<Dish> {
+  [@kitchen.order.dish] + @kitchen.orders_to_come.map(order => order.dish)
 }

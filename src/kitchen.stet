@@ -1,9 +1,10 @@
-// One night's service: the player's order, the cooks around it, and the guest who is waiting.
+// One night's service: the player's orders, the cooks around them, and the guest who is waiting.
+import random
 import ./chef
-import ./cooks { Cook }
+import ./cooks { Cook, Role }
 import ./floor { Direction, Fixture, Kind, Tile }
 import ./nights { Night }
-import ./orders { Order }
+import ./orders { Order, Serving }
 import ./room { Chore, Room, ticks_per_second }
 import ./things { Person, Thing }
 import ./traces { Link, leads_to }
@@ -32,12 +33,16 @@ pub type Notice =
   | cannot_scrub
   | unfinished
 
+// `order` is the one in hand, and `steps_done` and `remakes` are about that one alone.
 pub type Kitchen {
   pub readonly night: Night,
   pub readonly room: Room,
+  pub readonly served_earlier: List<Serving> = [],
   pub readonly order: Order,
+  pub readonly orders_to_come: List<Order>,
   pub readonly steps_done: Size = 0,
   pub readonly remakes: Size = 0,
+  ordered_at: Size = order_time,
   cooks: List<Cook>,
   waiting_commands: List<Command> = [],
   hands_dry_at: Size = 0,
@@ -51,15 +56,24 @@ pub type Kitchen {
 pub fn Kitchen.new(night: Night, seed: i128) -> Kitchen {
   cooks = night.staff().map(role => Cook.new(role, night.cook_step, seed))
   people = night.staff().map(role => (role.person, role.start)) + [(Person.you, at_the_door)]
-  Kitchen { night, room: Room.new(people), order: night.order(), cooks }
+
+  var rng = random.stream(seed, Role.all.size)  // The cooks have the streams before this one.
+  var orders_to_come = night.orders(edit rng)
+  order = orders_to_come.remove(0)
+  Kitchen { night, room: Room.new(people), order, orders_to_come, cooks }
 }
 
 pub fn Kitchen.next_step(self) -> Kind? { @order.dish.recipe().get(@steps_done) }
 pub fn Kitchen.wet_ticks_left(self) -> Int { max(@hands_dry_at - @room.now(), 0) }
-pub fn Kitchen.ticks_until_order(self) -> Int { max(order_time - @room.now(), 0) }
-pub fn Kitchen.ticks_waited(self) -> Int { max(@room.now() - order_time, 0) }
+pub fn Kitchen.ticks_until_order(self) -> Int { max(@ordered_at - @room.now(), 0) }
+pub fn Kitchen.ticks_waited(self) -> Int { max(@room.now() - @ordered_at, 0) }
 pub fn Kitchen.seconds_waited(self) -> Int { @ticks_waited().ceil_div(ticks_per_second) }
 pub fn Kitchen.ticks_left(self) -> Int { @order.patience * ticks_per_second - @ticks_waited() }
+
+// What the order in hand earns, if it's served now.
+pub fn Kitchen.serving(self) -> Serving {
+  Serving { dish: @order.dish, seconds: @seconds_waited(), stars: @order.stars(@seconds_waited()) }
+}
 
 // Why the last command did nothing, for a short while, and only as long as that's still so.
 pub fn Kitchen.notice(self) -> Notice? {
@@ -90,12 +104,12 @@ pub fn Kitchen.tick(edit self) -> Outcome? {
   @move_player()
 }
 
-// Whether the night may end this way, as things are now.
+// Whether the order in hand may end this way, as things are now.
 pub spec fn Kitchen.warrants(self, outcome: Outcome) -> Bool {
   match outcome {
     :served => not @room.is_dirty(:plate) and @steps_done >= @order.dish.recipe().size
     :rejected(trail) => @room.is_dirty(:plate) and leads_to(@room.traces.log, trail, :plate)
-    :guest_left => @room.traces.now == order_time + @order.patience * ticks_per_second
+    :guest_left => @room.traces.now == @ordered_at + @order.patience * ticks_per_second
   }
 }
 
@@ -118,6 +132,18 @@ pub fn Kitchen.remake(edit self) {
   @waiting_commands.clear()
   @steps_done = 0
   @remakes += 1
+}
+
+// Takes the next order, while the kitchen carries on. The plate that was served had no trace on it,
+// so the fresh one needs no washing.
+pub fn Kitchen.take_next_order(edit self) {
+  proved require @warrants(:served) and not @orders_to_come.is_empty()
+
+  @served_earlier.push(@serving())
+  @order = @orders_to_come.remove(0)
+  @ordered_at = @room.now()
+  @steps_done = 0
+  @remakes = 0
 }
 
 fn Kitchen.move_player(edit self) -> Outcome? {

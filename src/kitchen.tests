@@ -1,5 +1,6 @@
 import ./floor { step_toward }
 import ./glow { glows }
+import ./nights { weeknights }
 import ./orders { Dish }
 import ./play { Wanderer, perform, perform_at, wait }
 
@@ -96,7 +97,7 @@ test "wet hands can't cook until they've dried in the air" {
 test "hands stay wet for just five seconds, at any kind of station" {
   step = each(0..Dish.banquet.recipe().size)
   station = Dish.banquet.recipe()[step].fixtures()[0]
-  var kitchen = Kitchen { ..alone(), order: Night.friday.order(), steps_done: step }
+  var kitchen = Kitchen { ..alone(), order: weeknights[:friday], steps_done: step }
   kitchen.use_each([:top_sink])
   dry_at = kitchen.room.now() + 50
   kitchen.use_each([station])

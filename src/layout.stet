@@ -23,7 +23,7 @@ pub fn put_centered(edit frame: Frame, row: Int, text: Str, style: Style) {
   frame.put((columns - text.char_count()) / 2, row, text, style)
 }
 
-pub const night_keys: (Str, Str) = ("1-5", "choose a night")
+pub const night_keys: (Str, Str) = ("1-6", "choose a night")
 
 // Lists keys and what they do, along the bottom.
 pub fn put_keys(edit frame: Frame, keys: [(Str, Str)]) {

@@ -36,3 +36,6 @@ pub fn Order.stars(self, seconds_waited: Int) -> Int {
 
   1
 }
+
+// An order that has been served, with the whole seconds that it took.
+pub data Serving { dish: Dish, seconds: Int, stars: Int }

@@ -2,7 +2,7 @@
 import extra/tui { Frame, Style }
 import ./kitchen { Kitchen }
 import ./layout
-import ./nights { Night }
+import ./nights { Night, weeknights }
 import ./orders { max_stars }
 import ./styles
 import ./words
@@ -40,8 +40,8 @@ pub fn draw_served(edit frame: Frame, kitchen: Kitchen, best: Map<Night, Int>) {
   draw_table(edit frame, full_plate, headline, styles.good, review(stars))
   draw_week(edit frame, best)
 
-  if night is :friday and Night.all.all(weeknight => best.has(weeknight)) {
-    total = "{best.values().sum()} of {Night.all.size * max_stars} stars"
+  if night is :friday and weeknights.all((weeknight, _) => best.has(weeknight)) {
+    total = "{best.values().sum()} of {weeknights.size * max_stars} stars"
     praise = "A whole week, and not one seed. {total}!"
     layout.put_centered(edit frame, layout.message_row, praise, styles.good)
   }
@@ -67,8 +67,8 @@ fn draw_table(edit frame: Frame, picture: [Str], headline: Str, style: Style, re
 }
 
 fn draw_week(edit frame: Frame, best: Map<Night, Int>) {
-  for row, night in Night.all {
-    dish = night.order().dish
+  for row, night in weeknights.keys() {
+    dish = weeknights[night].dish
     line = night.title.pad_end(11) + dish.title.pad_end(18) + words.stars(best.get(night) else 0)
     style = if best.has(night) { styles.heading } else { styles.faint }
     layout.put_centered(edit frame, week_row + row, line, style)

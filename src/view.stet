@@ -50,6 +50,7 @@ table input_for(key: Key) -> Input? {
   :char('3')                        => :choose(:wednesday)
   :char('4')                        => :choose(:thursday)
   :char('5')                        => :choose(:friday)
+  :char('6')                        => :choose(:saturday)
   :enter                            => :confirm
   :char('r' | 'R')                  => :retry
   :escape or :char('p' | 'P' | '?') => :pause

@@ -298,7 +298,7 @@ test "a digit chooses a night on a briefing or a result page, and does nothing e
     can_choose = original.app.page is :briefing | :served | :guest_left
     for digit in 0..=9 {
       var game = copy original
-      expect game.screen().contains("1-5 choose a night") == can_choose
+      expect game.screen().contains("1-6 choose a night") == can_choose
       game.press("{digit}")
       if can_choose and Night.all.get(digit - 1) is some(night) {
         expect game.app.page is :briefing and game.screen().lines()[0].contains(night.title)

@@ -68,4 +68,5 @@ pub table briefing(night: Night) -> Str {
   :wednesday => "Kit is on noodles, so that's two pairs of hands in the jar."
   :thursday  => "Everyone's in a hurry. Gus is washing up, so remember what he scrubs."
   :friday    => "It's the guest's birthday. Eight steps, a full house, and one clean plate."
+  :saturday  => "The family has come, and none can have sesame. Eight orders, and no break."
 }

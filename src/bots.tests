@@ -20,7 +20,7 @@ pub fn Bot.play(self, edit kitchen: Kitchen) -> Outcome {
 }
 
 // Returns none to stand still for a tick.
-fn Bot.choose(self, kitchen: Kitchen, just_scrubbed: Bool) -> Command? {
+pub fn Bot.choose(self, kitchen: Kitchen, just_scrubbed: Bool = false) -> Command? {
   kind = kitchen.next_step() else return go_and_use(kitchen, :door)
   if self is not :careless and is_dirty(kitchen, :hands(:you)) {
     return go_and_use(kitchen, @pick(kitchen, :sink))

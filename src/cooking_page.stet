@@ -4,7 +4,7 @@ import ./floor { Fixture, Kind }
 import ./glow { Glow }
 import ./kitchen { Kitchen }
 import ./layout
-import ./orders { Dish }
+import ./nights { family_menu, family_patience }
 import ./room { ticks_per_second }
 import ./scene { Scene }
 import ./styles
@@ -13,6 +13,7 @@ import ./words
 
 const glow_list_row = 14
 const urgent_seconds = 15
+const praise_ticks = 4 * ticks_per_second
 
 pub fn draw(edit frame: Frame, kitchen: Kitchen) {
   glows = glow.glows(kitchen.room.traces)
@@ -24,11 +25,15 @@ pub fn draw(edit frame: Frame, kitchen: Kitchen) {
     wanted: if kitchen.ticks_until_order() == 0 { wanted } else { none },
   })
 
-  draw_ticket(edit frame, kitchen.order.dish, kitchen.steps_done, kitchen.remakes)
+  draw_ticket(edit frame, kitchen)
   draw_glow_list(edit frame, glows)
   draw_clock(edit frame, kitchen)
   (message, style) = status(kitchen)
   frame.put(1, layout.message_row + 1, message, style)
+  if kitchen.served_earlier.last() is some(serving) and kitchen.ticks_waited() < praise_ticks {
+    frame.put(1, layout.score_row, words.praise(serving), styles.good)
+  }
+
   layout.put_keys(edit frame, [
     ("Arrows/WASD", "walk"),
     ("Space", "use"),
@@ -52,27 +57,38 @@ pub fn hides_faded_traces(frame: Frame, one: Kitchen, other: Kitchen) -> ProofOn
 
 // Shows the kitchen and the ticket before anyone moves, so that the player can plan a route.
 pub fn draw_briefing(edit frame: Frame, kitchen: Kitchen) {
-  order = kitchen.order
   layout.put_scene(edit frame, Scene { time: 0, bodies: kitchen.room.bodies, glows: Map() })
-  draw_ticket(edit frame, kitchen.order.dish, kitchen.steps_done, kitchen.remakes)
+  draw_ticket(edit frame, kitchen)
   frame.put(1, layout.message_row, words.briefing(kitchen.night), styles.heading)
-  terms = "The guest will wait {order.patience}s. Serve within {order.par}s for every star."
-  frame.put(1, layout.message_row + 1, terms, styles.plain)
+  frame.put(1, layout.message_row + 1, terms(kitchen), styles.plain)
   layout.put_keys(edit frame, [("Enter", "start"), layout.night_keys, ("Q", "quit")])
 }
 
-fn draw_ticket(edit frame: Frame, dish: Dish, steps_done: Size, remakes: Size) {
+fn terms(kitchen: Kitchen) -> Text {
+  if kitchen.night is :saturday {
+    pars = family_menu.map(order => "{order.dish.name} {order.par}s").join(", ")
+    return "Each will wait {family_patience}s. Every star: {pars}."
+  }
+
+  order = kitchen.order
+  "The guest will wait {order.patience}s. Serve within {order.par}s for every star."
+}
+
+fn draw_ticket(edit frame: Frame, kitchen: Kitchen) {
+  dish = kitchen.order.dish
   paper = styles.paint(16, 254)
-  remake = if remakes > 0 { "  take {remakes + 1}" } else { "" }
-  var lines: List<(Text, Style)> = [
-    (" NO SESAME!{remake}", styles.alarm),
-    (" {dish.title}", Style { ..paper, bold: true }),
-  ]
+  remake = if kitchen.remakes > 0 { "  take {kitchen.remakes + 1}" } else { "" }
+  var lines: List<(Text, Style)> = [(" NO SESAME!{remake}", styles.alarm)]
+  if kitchen.order_count() > 1 {
+    lines.push((" Order {kitchen.order_number()} of {kitchen.order_count()}", paper))
+  }
+
+  lines.push((" {dish.title}", Style { ..paper, bold: true }))
   for step, kind in dish.recipe() + [Kind.door] {
     lines.push(
-      if step < steps_done {
+      if step < kitchen.steps_done {
         (" ✓ {words.task(kind)}", styles.paint(244, 254))
-      } else if step == steps_done {
+      } else if step == kitchen.steps_done {
         (" ▸ {words.task(kind)}", styles.paint(231, 28, bold: true))
       } else {
         ("   {words.task(kind)}", paper)

@@ -75,6 +75,12 @@ pub fn Kitchen.serving(self) -> Serving {
   Serving { dish: @order.dish, seconds: @seconds_waited(), stars: @order.stars(@seconds_waited()) }
 }
 
+// Every order so far, once the one in hand has been served.
+pub fn Kitchen.servings(self) -> List<Serving> { @served_earlier + [@serving()] }
+
+pub fn Kitchen.order_number(self) -> Int { @served_earlier.size + 1 }
+pub fn Kitchen.order_count(self) -> Int { @order_number() + @orders_to_come.size }
+
 // Why the last command did nothing, for a short while, and only as long as that's still so.
 pub fn Kitchen.notice(self) -> Notice? {
   (notice, time) = try @last_notice

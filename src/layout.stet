@@ -13,6 +13,9 @@ pub const side_columns = columns - side_column
 // There are two rows for messages.
 pub const message_row = scene_row + scene.rows + 1
 
+// Times and stars have a row of their own, so that no message can hide them.
+pub const score_row = message_row + 2
+
 pub fn fill(edit frame: Frame) {
   for row in 0..frame.rows { frame.put(0, row, " ".repeat(frame.columns), styles.plain) }
 }

@@ -39,3 +39,12 @@ pub fn Order.stars(self, seconds_waited: Int) -> Int {
 
 // An order that has been served, with the whole seconds that it took.
 pub data Serving { dish: Dish, seconds: Int, stars: Int }
+
+pub data Score { stars: Size, seconds: Size }
+
+pub fn total(servings: [Serving]) -> Score {
+  Score {
+    stars: servings.sum(serving => serving.stars),
+    seconds: servings.sum(serving => serving.seconds),
+  }
+}

@@ -3,7 +3,7 @@ import extra/tui { Frame, Style }
 import ./kitchen { Kitchen }
 import ./layout
 import ./nights { Night, weeknights }
-import ./orders { max_stars }
+import ./orders { Serving, max_stars }
 import ./styles
 import ./words
 
@@ -25,6 +25,7 @@ const empty_place: [Str; 5] = [
 
 const picture_row = 2
 const week_row = 13
+const servings_row = 12
 
 table review(stars: Int) -> Str {
   3    => "\"Served with everyone else, and I didn't have to worry once.\""
@@ -34,11 +35,15 @@ table review(stars: Int) -> Str {
 
 pub fn draw_served(edit frame: Frame, kitchen: Kitchen, best: Map<Night, Int>) {
   night = kitchen.night
-  stars = kitchen.order.stars(kitchen.seconds_waited())
-  headline =
-    "{kitchen.order.dish.title}, served clean in {kitchen.seconds_waited()}s  {words.stars(stars)}"
-  draw_table(edit frame, full_plate, headline, styles.good, review(stars))
-  draw_week(edit frame, best)
+  if night is :saturday {
+    remark = "\"We've never all been able to eat out together.\""
+    draw_table(edit frame, full_plate, "The whole family, served clean", styles.good, remark)
+    draw_servings(edit frame, kitchen.servings())
+  } else {
+    serving = kitchen.serving()
+    draw_table(edit frame, full_plate, words.praise(serving), styles.good, review(serving.stars))
+    draw_week(edit frame, best)
+  }
 
   if night is :friday and weeknights.all((weeknight, _) => best.has(weeknight)) {
     total = "{best.values().sum()} of {weeknights.size * max_stars} stars"
@@ -50,10 +55,15 @@ pub fn draw_served(edit frame: Frame, kitchen: Kitchen, best: Map<Night, Int>) {
   layout.put_keys(edit frame, [("Enter", onward), ("R", "retry"), layout.night_keys, ("Q", "quit")])
 }
 
-pub fn draw_guest_left(edit frame: Frame, best: Map<Night, Int>) {
+pub fn draw_guest_left(edit frame: Frame, kitchen: Kitchen, best: Map<Night, Int>) {
   remark = "\"Never mind. I have crackers in the car.\""
   draw_table(edit frame, empty_place, "The guest has gone home hungry", styles.bad, remark)
-  draw_week(edit frame, best)
+  if kitchen.night is :saturday {
+    draw_servings(edit frame, kitchen.served_earlier)
+  } else {
+    draw_week(edit frame, best)
+  }
+
   layout.put_keys(edit frame, [("Enter", "try again"), layout.night_keys, ("Q", "quit")])
 }
 
@@ -73,4 +83,20 @@ fn draw_week(edit frame: Frame, best: Map<Night, Int>) {
     style = if best.has(night) { styles.heading } else { styles.faint }
     layout.put_centered(edit frame, week_row + row, line, style)
   }
+}
+
+fn draw_servings(edit frame: Frame, servings: [Serving]) {
+  for row, serving in servings {
+    title = "{row + 1}  {serving.dish.title}"
+    line = serving_line(title, serving.seconds, words.stars(serving.stars))
+    layout.put_centered(edit frame, servings_row + row, line, styles.plain)
+  }
+
+  total = orders.total(servings)
+  last_line = serving_line("   Total", total.seconds, total.stars.with_noun("star", "stars"))
+  layout.put_centered(edit frame, servings_row + servings.size, last_line, styles.heading)
+}
+
+fn serving_line(title: Str, seconds: Int, stars: Str) -> Text {
+  title.pad_end(19) + "{seconds}s  ".pad_start(6) + stars.pad_end(8)
 }

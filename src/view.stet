@@ -71,7 +71,7 @@ fn draw_page(app: App) -> Frame {
     :cooking => cooking_page.draw(edit frame, app.kitchen)
     :replay(replay) => replay_page.draw(edit frame, replay, app.kitchen.room)
     :served => result_page.draw_served(edit frame, app.kitchen, app.best_stars)
-    :guest_left => result_page.draw_guest_left(edit frame, app.best_stars)
+    :guest_left => result_page.draw_guest_left(edit frame, app.kitchen, app.best_stars)
   }
 
   frame

@@ -1,6 +1,8 @@
 // These tests type into the whole game, with no terminal.
 import random
-import ./floor { Fixture, Tile, step_toward }
+import ./bots { Bot }
+import ./floor { Fixture, Kind, Tile, step_toward }
+import ./kitchen { Command }
 import ./nights { Night }
 
 type Game { app: App, session: ui.Session }
@@ -35,15 +37,18 @@ fn Game.resize(edit self, size: (Int, Int)) {
 
 fn Game.tile(self) -> Tile { @app.kitchen.room.bodies[:you].tile }
 
+table key_for(command: Command) -> Str {
+  :walk(:left)  => "a"
+  :walk(:right) => "d"
+  :walk(:up)    => "w"
+  :walk(:down)  => "s"
+  :use          => " "
+  :scrub        => "e"
+}
+
 fn Game.walk_to(edit self, goal: Fixture) {
   while step_toward(@tile(), goal) is some(direction) {
-    @press(match direction {
-      :left => "a"
-      :right => "d"
-      :up => "w"
-      :down => "s"
-    })
-
+    @press(key_for(:walk(direction)))
     @wait(3)
   }
 }
@@ -381,4 +386,127 @@ test "the game keeps drawing, whatever is pressed" {
   }
 
   expect pages.size >= 4
+}
+
+// Begins with Saturday under way.
+fn Game.on_saturday(seed: Int) -> Game {
+  var game = Game { app: App.new(seed), session: ui.Session.new((80, 24)) }
+  game.press("\r6\r")
+  game
+}
+
+fn Game.shows(edit self, text: Str) -> Bool { @screen().contains(text) }
+
+// Has the attentive bot play until the moment that the order in hand is served. To save time, the
+// screen is only drawn at each key.
+fn Game.serve(edit self) {
+  number = @app.kitchen.order_number()
+  while @app.page is not :served and @app.kitchen.order_number() == number {
+    expect @app.page is :cooking
+    if @app.kitchen.room.is_free(:you) and Bot.attentive.choose(@app.kitchen) is some(command) {
+      @press(key_for(command))
+    }
+
+    @app.tick()
+  }
+}
+
+// A row of Saturday's result, as a player would read it.
+data Row { dish: Text, seconds: Int, stars: Int }
+
+// Reads the list of served orders, and expects the line below it to add them up.
+fn Game.read_rows(edit self) -> List<Row> {
+  var rows = List<Row>()
+  lines = @screen().lines()[12..].map(line => line.words().list().join(" "))
+  while lines[rows.size].words().list() is [number, adjective, noun, time, stars] {
+    expect number == "{rows.size + 1}"
+    seconds = time.trim_suffix("s").to_int() else panic("{time} isn't a time")
+    rows.push(Row { dish: "{adjective} {noun}", seconds, stars: stars.count("★") })
+  }
+
+  total_stars = rows.sum(row => row.stars).with_noun("star", "stars")
+  expect lines[rows.size] == "Total {rows.sum(row => row.seconds)}s {total_stars}"
+  rows
+}
+
+test "Saturday's orders come one after another, and are listed with their own times and stars" {
+  var game = Game.on_saturday(7), expected = List<Row>()
+  game.wait(99)
+  expect game.shows("The order comes in 1s")
+  game.wait(1)
+  for number in 1..=8 {
+    (order, ordered_at) = (game.app.kitchen.order, game.app.kitchen.room.now())
+    expect game.shows("Order {number} of 8") and game.shows(order.dish.title)
+    expect game.shows("━ 90s") and game.shows("★★★ for {order.par}s more") and not game.shows("✓")
+    game.serve()
+    seconds = (game.app.kitchen.room.now() - ordered_at).ceil_div(10)
+    expected.push(Row { dish: order.dish.title, seconds, stars: order.stars(seconds) })
+  }
+
+  expect game.read_rows() == expected
+  expect game.shows("Enter start a new week   R retry   1-6 choose a night   Q quit")
+}
+
+test "Saturday's dishes come in the same sequence, however slowly or badly you play" {
+  var quick = Game.on_saturday(7), slow = Game.on_saturday(7)
+  slow.wait(100)
+  slow.spoil_plate()
+  slow.use(:door)
+  expect slow.shows("REJECTED")
+  slow.press("\r")
+  for _ in 0..8 {
+    quick.serve()
+    slow.wait(17)
+    slow.serve()
+  }
+
+  expect slow.read_rows().map(row => row.dish) == quick.read_rows().map(row => row.dish)
+}
+
+// Goes from towel to towel until your hands are dirty, and then cooks the next step.
+fn Game.spoil_plate(edit self) {
+  while @app.kitchen.room.traces.trail(:hands(:you)) is none {
+    for towel in Kind.towel.fixtures() { @use(towel) }
+  }
+
+  step = @app.kitchen.next_step() else panic("the dish isn't finished")
+  @use(step.fixtures()[0])
+}
+
+test "a served dish's time and stars show for four seconds, even if Space is still held" {
+  var game = Game.on_saturday(7)
+  game.serve()
+  served = game.app.kitchen.served_earlier[0]
+  stars = "★".repeat(served.stars) + "☆".repeat(3 - served.stars)
+  for _ in 0..40 {
+    expect game.shows("{served.dish.title}, served clean in {served.seconds}s  {stars}")
+    game.press(" ")
+    game.wait(1)
+  }
+
+  expect not game.shows("served clean")
+}
+
+test "Saturday is lost when any guest leaves, and its page lists what was served" {
+  var game = Game.on_saturday(7)
+  count = each(0, 2, 7)
+  for _ in 0..count { game.serve() }
+  game.wait(game.app.kitchen.ticks_until_order() + 900)
+  expect game.app.page is :cooking
+  game.wait(1)
+  expect game.shows("gone home hungry") and game.read_rows().size == count
+
+  game.press("\r")
+  expect game.shows("Saturday") and game.shows("Order 1 of 8") and game.shows("and no break.")
+  expect game.shows("Each will wait 90s. Every star: salad 19s, soup 24s, salmon 30s, noodles 38s.")
+  expect game.app.page is :briefing and game.app.kitchen.room.traces.log.is_empty()
+}
+
+test "Friday alone isn't a whole week, and leads on to Saturday" {
+  var game = Game { app: App.new(7), session: ui.Session.new((80, 24)) }
+  game.press("\r5\r")
+  game.serve()
+  expect game.shows("Enter on to Saturday") and not game.shows("week")
+  game.press("\r")
+  expect game.app.page is :briefing and game.app.kitchen.night == :saturday
 }

@@ -2,7 +2,7 @@
 import ./floor { Kind }
 import ./kitchen { Notice }
 import ./nights { Night }
-import ./orders { max_stars }
+import ./orders { Serving, max_stars }
 import ./room { Chore }
 import ./things { Thing }
 
@@ -50,6 +50,10 @@ pub table refusal(notice: Notice) -> Str {
 }
 
 pub fn stars(earned: Int) -> Text { "★".repeat(earned) + "☆".repeat(max_stars - earned) }
+
+pub fn praise(serving: Serving) -> Text {
+  "{serving.dish.title}, served clean in {serving.seconds}s  {stars(serving.stars)}"
+}
 
 // Tells of a touch that passed sesame from one thing to another.
 pub fn narration(from: Thing, to: Thing) -> Text {

@@ -158,11 +158,13 @@ fn expect_washer(thing: Thing, bodies: Bodies) {
   }
 }
 
-// Returns the length of each rejected plate's trail.
-fn play_and_audit(night: Night, seed: Int) -> List<Int> {
+// `reaches_back` is whether the trail began during an earlier order.
+data Rejection { length: Size, order_number: Int, reaches_back: Bool }
+
+fn play_and_audit(night: Night, seed: Int) -> List<Rejection> {
   var kitchen = Kitchen.new(night, seed), player = Wanderer.new(seed)
   var audit = Audit { bodies: kitchen.room.bodies }
-  var rejections = List<Int>()
+  var rejections = List<Rejection>(), last_served_at = 0
   loop {
     if player.choose(kitchen) is some(command) { kitchen.press(command) }
     outcome = kitchen.tick()
@@ -176,7 +178,12 @@ fn play_and_audit(night: Night, seed: Int) -> List<Int> {
           expect_contact(link.from, link.to, kitchen.room.bodies_at(link.time))
         }
 
-        rejections.push(trail.size)
+        rejections.push(Rejection {
+          length: trail.size,
+          order_number: kitchen.order_number(),
+          reaches_back: trail[0].time < last_served_at,
+        })
+
         kitchen.remake()
         audit.cooked.clear()
         audit.catch_up(kitchen, [:wash(:plate)])
@@ -184,7 +191,12 @@ fn play_and_audit(night: Night, seed: Int) -> List<Int> {
       :served => {
         expect not audit.dirty.has(:plate)
           and kitchen.steps_done == kitchen.order.dish.recipe().size
-        return rejections
+        if kitchen.orders_to_come.is_empty() { return rejections }
+
+        last_served_at = kitchen.room.now()
+        kitchen.take_next_order()
+        audit.cooked.clear()
+        audit.catch_up(kitchen, [])
       }
       :guest_left => return rejections
     }
@@ -192,10 +204,17 @@ fn play_and_audit(night: Night, seed: Int) -> List<Int> {
 }
 
 test "any night keeps to the rules of contact" (night: Night, seed: Int) {
-  expect play_and_audit(night, seed).all(length => length >= 3)
+  expect play_and_audit(night, seed).all(rejection => rejection.length >= 3)
 }
 
 test "the audit meets many rejections, and long trails" {
-  lengths = List.filled_by(200, seed => play_and_audit(:friday, seed)).flat_map(found => found)
-  expect lengths.size >= 200 and lengths.any(length => length >= 7)
+  rejections = List.filled_by(200, seed => play_and_audit(:friday, seed)).flat_map(found => found)
+  expect rejections.size >= 200 and rejections.any(rejection => rejection.length >= 7)
+}
+
+test "the audit follows trails back from each of Saturday's later orders" {
+  rejections = List.filled_by(20, seed => play_and_audit(:saturday, seed)).flat_map(found => found)
+  for number in 2..=8 {
+    expect rejections.any(rejection => rejection.order_number == number and rejection.reaches_back)
+  }
 }

@@ -1,6 +1,6 @@
 // Plays at random, and reads the glows back off the screen as a player would.
 import ./nights { Night }
-import ./play { Wanderer }
+import ./play { Wanderer, carry_on }
 import ./things { Person, sesame }
 
 fn things_in(kitchen: Kitchen) -> List<Thing> {
@@ -64,8 +64,7 @@ fn play_and_watch(night: Night, seed: Int) -> Int {
   var kitchen = Kitchen.new(night, seed), player = Wanderer.new(seed), watcher = Watcher {}
   loop {
     if player.choose(kitchen) is some(command) { kitchen.press(command) }
-    outcome = kitchen.tick()
-    if outcome is some(:rejected(_)) { kitchen.remake() } else if outcome is not none { break }
+    if kitchen.tick() is some(outcome) and not carry_on(edit kitchen, outcome) { break }
     watcher.watch(kitchen)
   }
 

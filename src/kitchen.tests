@@ -2,7 +2,7 @@ import ./floor { step_toward }
 import ./glow { glows }
 import ./nights { weeknights }
 import ./orders { Dish }
-import ./play { Wanderer, perform, perform_at, wait }
+import ./play { Wanderer, carry_on, perform, perform_at, wait }
 
 // Monday's salad, which has just been ordered, with the kitchen to yourself.
 fn alone() -> Kitchen {
@@ -74,8 +74,7 @@ test "a notice is true for as long as it's shown" {
     loop {
       if player.choose(kitchen) is some(command) { kitchen.press(command) }
       if kitchen.room.now() % 100 == 50 { kitchen.press(:use) }  // Often this is in an aisle.
-      outcome = kitchen.tick()
-      if outcome is some(:rejected(_)) { kitchen.remake() } else if outcome is not none { break }
+      if kitchen.tick() is some(outcome) and not carry_on(edit kitchen, outcome) { break }
       notice = kitchen.notice() else continue
       expect kitchen.bears_out(notice)
       shown.add(notice)
@@ -361,4 +360,16 @@ test "you can delay a cook, but not change where they choose to go" (night: Nigh
     expect both_reached >= 5
     expect fixtures[..both_reached] == undisturbed[person][..both_reached]
   }
+}
+
+test "the next order leaves wet hands wet, and the room and your waiting keys as they are" {
+  var kitchen = Kitchen { ..alone(), orders_to_come: [weeknights[:tuesday]] }
+  kitchen.use_each([:top_fridge, :top_board, :tongs, :bottom_sink])
+  expect perform_at(edit kitchen, :door, :use) == :served and kitchen.wet_ticks_left() > 0
+  kitchen.press(:walk(:up))
+
+  before = copy kitchen
+  kitchen.take_next_order()
+  expect kitchen.room == before.room and kitchen.wet_ticks_left() == before.wet_ticks_left()
+  expect kitchen.waiting_commands == [:walk(:up)]
 }

@@ -1,5 +1,6 @@
 // Helpers that play the game through its commands, as a person would.
 import random { Rng }
+import ./bots { Bot }
 import ./floor { Direction, Fixture, step_toward }
 import ./kitchen { Command, Kitchen, Outcome }
 
@@ -29,7 +30,19 @@ pub fn wait(edit kitchen: Kitchen, ticks: Int) {
   for _ in 0..ticks { expect kitchen.tick() is none }
 }
 
-// Usually follows the recipe, but wanders off to other fixtures and presses stray keys.
+// Remakes the order or takes the next one, as the game would. Returns false if the night is over.
+pub fn carry_on(edit kitchen: Kitchen, outcome: Outcome) -> Bool {
+  match outcome {
+    :rejected(_) => kitchen.remake()
+    :served if not kitchen.orders_to_come.is_empty() => kitchen.take_next_order()
+    :served | :guest_left => return false
+  }
+
+  true
+}
+
+// Usually follows the recipe, but wanders off to other fixtures and presses stray keys. On Saturday
+// it pays attention after 20 seconds of each order, or it would seldom see the later ones.
 pub type Wanderer { rng: Rng, goal: Fixture = :door }
 
 pub fn Wanderer.new(seed: Int) -> Wanderer { Wanderer { rng: random.new(seed) } }
@@ -37,6 +50,10 @@ pub fn Wanderer.new(seed: Int) -> Wanderer { Wanderer { rng: random.new(seed) } 
 // Returns the command to give before the next tick, if there is one.
 pub fn Wanderer.choose(edit self, kitchen: Kitchen) -> Command? {
   if not kitchen.room.is_free(:you) { return none }
+  if kitchen.night is :saturday and kitchen.seconds_waited() > 20 {
+    return Bot.attentive.choose(kitchen)
+  }
+
   if step_toward(kitchen.room.bodies[:you].tile, @goal) is some(step) {
     return :walk(if @rng.chance(0.1) { Direction.all[@rng.below(4)] } else { step })
   }

@@ -1,7 +1,7 @@
 import ./floor { Tile }
 import ./kitchen { Kitchen }
 import ./nights { Night }
-import ./play { Wanderer }
+import ./play { Wanderer, carry_on }
 import ./room { Bodies }
 import ./traces { Link }
 
@@ -40,10 +40,12 @@ fn play_and_replay(night: Night, seed: Int) -> List<Int> {
     if player.choose(kitchen) is some(command) { kitchen.press(command) }
     outcome = kitchen.tick()
     seen.push(kitchen.room.bodies)
-    :rejected(trail) = (outcome else continue) else return lengths
-    expect_true_replay(trail, kitchen.room, seen)
-    lengths.push(trail.size)
-    kitchen.remake()
+    if outcome is some(:rejected(trail)) {
+      expect_true_replay(trail, kitchen.room, seen)
+      lengths.push(trail.size)
+    }
+
+    if not carry_on(edit kitchen, outcome else continue) { return lengths }
   }
 }
 
@@ -53,6 +55,11 @@ test "a replay shows every touch in order, with everyone where they stood then" 
 
   // A trail of five has passed through a second pair of hands.
   expect lengths.size >= 40 and lengths.any(length => length >= 5)
+}
+
+test "replays are as true all through Saturday" {
+  set_time_limit(120s)
+  expect List.filled_by(5, seed => play_and_replay(:saturday, seed).size).sum() >= 20
 }
 
 test "every touch of a trail that's too long for the screen can be brought into sight" {

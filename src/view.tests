@@ -2,6 +2,7 @@
 import random
 import ./bots { Bot }
 import ./floor { Fixture, Kind, Tile, step_toward }
+import ./glow { glows }
 import ./kitchen { Command }
 import ./nights { Night }
 
@@ -509,4 +510,33 @@ test "Friday alone isn't a whole week, and leads on to Saturday" {
   expect game.shows("Enter on to Saturday") and not game.shows("week")
   game.press("\r")
   expect game.app.page is :briefing and game.app.kitchen.night == :saturday
+}
+
+test "a board that was dirtied during order 1 spoils order 2, and only that order is remade" {
+  var game = Game.on_saturday(163)
+  game.serve()
+  first = copy game.app.kitchen.served_earlier[0]
+  expect game.app.kitchen.room.now() == 314 and first.stars == 3
+
+  // The board's glow has faded, and the one on the tongs has 1.8 seconds to run.
+  glowing = glows(game.app.kitchen.room.traces)
+  expect glowing.size == 1 and glowing[:fixture(:tongs)] == :trace(7)
+  game.wait(17)
+  expect game.shows("∴ tongs") and not game.shows("∴ top board")
+  game.wait(1)
+  expect not game.shows("∴ tongs")
+
+  for fixture in [Fixture.top_board, :door] { game.use(fixture) }
+  expect game.shows("22s Ana's hands") and game.shows("24s top board")
+  game.press("d")
+  game.wait(10)
+  expect game.shows("2/3 at 24.8s  Ana left it on the top board.")
+  expect game.screen().lines()[3].char_list()[13..16] == "Ana".char_list()
+
+  game.press("\r")
+  seconds_left = 90 - (game.app.kitchen.room.now() - 314) / 10
+  expect game.shows("Order 2 of 8") and game.shows("take 2") and game.shows("· {seconds_left}s")
+  game.serve()
+  expect game.shows("Order 3 of 8") and not game.shows("take") and game.shows("━ 90s")
+  expect game.app.kitchen.served_earlier[0] == first
 }

@@ -1,0 +1,29 @@
+// The best score at each night, and how those are written down.
+import json { Json }
+import ./nights { Night }
+import ./orders { Score }
+
+pub type Records { best: Map<Night, Score> }
+Records is Json { is_saved = true }
+
+pub fn Records.new() -> Records { Records { best: Map() } }
+
+pub fn Records.get(self, night: Night) -> Score? { @best.get(night) }
+
+pub fn Records.is_beaten_by(self, night: Night, score: Score) -> Bool {
+  record = @get(night) else return true
+  if night is :saturday and score.stars != record.stars { return score.stars > record.stars }
+  score.seconds < record.seconds
+}
+
+// Keeps the score if it's a new record, and returns whether it was.
+pub fn Records.offer(edit self, night: Night, score: Score) -> Bool {
+  if not @is_beaten_by(night, score) { return false }
+  @best[night] = score
+  true
+}
+
+// Fails on anything that it doesn't know, which the next save would otherwise erase.
+pub fn Records.decode(saved: [u8]) -> Records { json.decode_saved<Records>(saved) }
+
+pub fn Records.encode(self) -> List<u8> { json.encode(self).into_bytes() }

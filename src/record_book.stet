@@ -1,0 +1,73 @@
+// Keeps the records on disk, where other games may be changing them. Nothing here fails, since the
+// game plays on without them.
+import io
+import ./nights { Night }
+import ./orders { Score }
+import ./records { Records }
+
+// The screen waits for a save, so it mustn't wait long for a game that's stuck in its own.
+const time_to_wait_for_turn = 2s
+
+// `records` are the ones that were last seen on disk. They're only shown, and never written back.
+pub type RecordBook {
+  pub readonly records: Records = Records.new(),
+  pub readonly is_read_only: Bool,
+  folder: Path?,
+  last_read_failed: Bool = false,
+  last_save_failed: Bool = false,
+}
+
+// `folder` is none if there's nowhere to keep records.
+pub fn RecordBook.new(folder: Path?, is_read_only: Bool = false) -> RecordBook {
+  RecordBook { folder, is_read_only }
+}
+
+pub fn RecordBook.is_working(self) -> Bool {
+  @folder is not none and not @last_read_failed and not @last_save_failed
+}
+
+pub fn RecordBook.refresh(edit self) {
+  folder = @folder else return
+  @records = load(folder) catch _ {
+    @last_read_failed = true
+    return
+  }
+
+  @last_read_failed = false
+}
+
+// Returns whether this score has been saved as a new record.
+pub fn RecordBook.submit(edit self, night: Night, score: Score) -> Bool {
+  @refresh()
+  if @is_read_only or @last_read_failed or not @records.is_beaten_by(night, score) { return false }
+
+  folder = @folder else return false
+  (records, is_new) = save_if_better(folder, night, score) catch _ {
+    @last_save_failed = true
+    return false
+  }
+
+  @records = records
+  @last_save_failed = false
+  is_new
+}
+
+fn file_in(folder: Path) -> Path { "{folder}/records.json" }
+
+fn load(folder: Path) -> Records {
+  saved = io.read(file_in(folder)) catch io.Error { reason: :missing, .. } { return Records.new() }
+  Records.decode(saved)
+}
+
+// Another game may have saved since the last read, so this compares again while the others wait.
+fn save_if_better(folder: Path, night: Night, score: Score) -> (Records, Bool) {
+  var records = Records.new(), is_new = false
+  io.make_folders(folder)
+  io.update(file_in(folder), wait: time_to_wait_for_turn, contents => {
+    records = if contents is some(saved) { Records.decode(saved) } else { Records.new() }
+    is_new = records.offer(night, score)
+    records.encode()
+  })
+
+  (records, is_new)
+}

@@ -1,0 +1,125 @@
+import sim
+import system { FakeDisk }
+import tasks
+
+with Fs, Disk, FileInfo, FileControl = FakeDisk.new()
+
+const file = "state/game/records.json"
+
+fn open_book(is_read_only: Bool = false) -> RecordBook {
+  var book = RecordBook.new("state/game", is_read_only)
+  book.refresh()
+  book
+}
+
+fn RecordBook.serve(edit self, night: Night, seconds: Size) -> Bool {
+  @submit(night, Score { stars: 3, seconds })
+}
+
+fn RecordBook.seconds(self, night: Night) -> Int? { @records.get(night)?.seconds }
+
+// A book in which Monday has been served in 14 seconds.
+fn book_with_monday() -> RecordBook {
+  var book = open_book()
+  expect book.serve(:monday, 14)
+  book
+}
+
+test "having no records yet is no failure, and looking makes no folder" {
+  book = open_book()
+  expect book.is_working() and book.seconds(:monday) is none and not Fs.is_folder("state")
+}
+
+test "a record lasts until it's beaten" {
+  var book = book_with_monday()
+  seconds = each(12, 14, 20)
+  expect book.serve(:monday, seconds) == (seconds < 14) and book.is_working()
+  expect open_book().seconds(:monday) == min(seconds, 14)
+}
+
+test "a book that's read-only shows the records, and sets none" {
+  _ = book_with_monday()
+  var book = open_book(is_read_only: true)
+  changes = Fs.changes_tried
+  expect not book.serve(:monday, 9) and book.seconds(:monday) == 14
+  expect Fs.changes_tried == changes
+}
+
+test "a game that was opened earlier doesn't undo another's record" {
+  var first = open_book(), second = open_book()
+  expect first.serve(:monday, 12)
+  expect not second.serve(:monday, 14) and second.seconds(:monday) == 12
+  expect second.serve(:tuesday, 20)
+  expect open_book().seconds(:monday) == 12 and open_book().seconds(:tuesday) == 20
+}
+
+test "bytes that aren't understood are left as they are" (noise: List<u8>) {
+  var book = book_with_monday()
+  good = copy Fs.files[file]
+  Fs.write_file(file, noise)
+  expect not open_book().is_working()
+  expect not book.serve(:monday, 12) and not book.is_working()
+  expect Fs.files[file] == noise and Fs.files.size == 1
+
+  Fs.write_file(file, good)
+  book.refresh()
+  expect book.is_working()
+}
+
+test "a save that fails changes nothing, and is remembered until one succeeds" {
+  var book = book_with_monday()
+  before = copy Fs.files
+  if each(true, false) { Fs.free_bytes = 0 } else { Fs.failing_syncs = 100 }
+  expect not book.serve(:monday, 12) and Fs.files == before
+  book.refresh()
+  expect not book.is_working() and book.seconds(:monday) == 14
+
+  (Fs.free_bytes, Fs.failing_syncs) = (1_000_000, 0)
+  expect book.serve(:monday, 13) and book.is_working()
+}
+
+test "records aren't kept if their folder can't be made" {
+  if each(true, false) { Fs.write_file("state", "a file") } else { Fs.denied = ["state"] }
+  var book = open_book()
+  expect not book.serve(:monday, 14) and not book.is_working()
+}
+
+test "a power cut during a save loses no record" {
+  var book = book_with_monday()
+  expect book.serve(:tuesday, 20)
+  Disk.power_loss_after = each(0..16)
+  is_new = book.serve(:monday, 12)
+  Disk.restart(each(0..10))
+
+  after = open_book()
+  expect after.is_working() and after.seconds(:tuesday) == 20
+  expect after.seconds(:monday) == 12 or (not is_new and after.seconds(:monday) == 14)
+}
+
+const rivals: List<(Night, Size)> = [(:monday, 12), (:monday, 13), (:tuesday, 20), (:monday, 11)]
+
+test "games that save at the same moment all have their say" {
+  run_as_written()
+  _ = tasks.map(rivals, ((night, seconds)) => {
+    var book = open_book()
+    book.serve(night, seconds)
+  })
+
+  expect open_book().seconds(:monday) == 11 and open_book().seconds(:tuesday) == 20
+}
+
+test "no record is lost among games that save at once, whatever fails or is killed" {
+  _ = book_with_monday()
+  were_new = simulate(() => tasks.map(rivals, ((night, seconds)) => sim.with_crashes(() => {
+    var book = open_book()
+    book.serve(night, seconds)
+  })))
+
+  after = open_book()
+  expect after.is_working() and after.seconds(:monday) is some(11..=14)
+  for i, (night, seconds) in rivals {
+    if were_new[i] {
+      expect after.seconds(night) is some(record) and record <= seconds
+    }
+  }
+}

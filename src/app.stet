@@ -2,6 +2,8 @@
 import random
 import ./kitchen { Command, Kitchen, Outcome }
 import ./nights { Night, weeknights }
+import ./orders
+import ./record_book { RecordBook }
 import ./replay { Replay }
 
 pub type Input = play(Command) | choose(Night) | confirm | pause | retry | quit
@@ -21,6 +23,8 @@ pub type App {
   pub readonly page: Page = :welcome,
   pub readonly kitchen: Kitchen,
   pub readonly best_stars: Map<Night, Int> = Map(),
+  pub readonly book: RecordBook,
+  pub readonly has_new_record: Bool = false,
   pub readonly has_quit: Bool = false,
   seed: i128,
   tries: Map<Night, Int> = Map(),
@@ -32,7 +36,9 @@ pub type App {
   }
   claim if @page is :guest_left { @kitchen.warrants(:guest_left) }
 
-pub fn App.new(seed: i128) -> App { App { kitchen: kitchen_for(seed, :monday, 1), seed } }
+pub fn App.new(seed: i128, take book: RecordBook = RecordBook.new(none)) -> App {
+  App { kitchen: kitchen_for(seed, :monday, 1), book, seed }
+}
 
 pub fn App.handle(edit self, input: Input) {
   // One stray key can't end the game in the middle of a night.
@@ -45,7 +51,7 @@ pub fn App.handle(edit self, input: Input) {
     (:cooking, :pause | :quit) => @page = :paused(none)
     (:replay(replay), :pause | :quit) => @page = :paused(replay)
     (_, :quit) => @has_quit = true
-    (:welcome, :confirm) => @page = :briefing
+    (:welcome, :confirm) => @begin(:monday)
     (:briefing, :confirm) => {
       @tries.increment(@kitchen.night)
       @page = :cooking
@@ -83,9 +89,13 @@ fn App.conclude(edit self, outcome: Outcome) {
         best = max(best, @kitchen.serving().stars)
       }
 
+      @has_new_record = @book.submit(@kitchen.night, orders.total(@kitchen.servings()))
       @page = :served
     }
-    :guest_left => @page = :guest_left
+    :guest_left => {
+      @book.refresh()
+      @page = :guest_left
+    }
     :rejected(trail) => @page = :replay(Replay.new(trail))
   }
 }
@@ -98,6 +108,8 @@ fn App.move_on(edit self) {
 
 fn App.begin(edit self, night: Night) {
   @kitchen = kitchen_for(@seed, night, (@tries.get(night) else 0) + 1)
+  @book.refresh()
+  @has_new_record = false
   @page = :briefing
 }
 

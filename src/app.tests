@@ -1,9 +1,12 @@
 import random
+import system { FakeDisk }
 import ./bots { Bot }
 import ./orders { Dish }
 import ./play { Wanderer }
 import ./room { Room }
 import ./traces { Event }
+
+with Fs, Disk, FileInfo, FileControl = FakeDisk.new()
 
 fn at_first_briefing(seed: Int = 1) -> App {
   var app = App.new(seed)

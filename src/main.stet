@@ -4,20 +4,27 @@
 import cli
 import io
 import screen_io { ScreenIo }
+import settings
 import terminal
 import extra/term_ui as ui
 import ./app { App }
+import ./record_book { RecordBook }
 import ./view
 
 // Carry an allergy order through a kitchen full of sesame.
 data Options {
-  seed: Int?,  // give the cooks the same habits as the last time you used this number
+  seed: Int?,  // play the same nights as the last time you used this number, for no records
 }
 
 Options is cli.Cli { seed as "--seed N" }
 
 // How long the program has to finish after a signal such as SIGTERM.
 const time_to_stop = 5s
+
+fn records_folder() -> Path? {
+  settings.path("XDG_STATE_HOME/one-clean-plate")
+    else settings.path("HOME/.local/state/one-clean-plate")
+}
 
 // Takes over the terminal, runs the view until it ends, and then puts the terminal back.
 fn run_on_screen(edit app: App) -> ui.Ending {
@@ -36,7 +43,10 @@ fn run_on_screen(edit app: App) -> ui.Ending {
 
 fn main() -> u8 {
   options = cli.read<Options>("one-clean-plate") catch e { return cli.report(e) }
-  var app = App.new(options.seed else Random.below(Int.max_value()))
+
+  // A run with a seed can be learned by heart, so it sets no records.
+  book = RecordBook.new(records_folder() catch _ { none }, is_read_only: options.seed is not none)
+  var app = App.new(options.seed else Random.below(Int.max_value()), book)
   ending = run_on_screen(edit app) catch e {
     return io.report(1, "one-clean-plate: can't use the terminal: {e}")
   }

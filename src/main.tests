@@ -1,9 +1,10 @@
 // These tests run the real main on a fake terminal. Time is simulated, so waiting takes no time.
 import sockets { FakeSignals }
-import system { FakeEnv, FakeLog, FakeStdin, FakeStdout }
+import system { FakeDisk, FakeEnv, FakeLog, FakeStdin, FakeStdout }
 import unix { FakeTerminal }
 
 with Env = FakeEnv.new(),
+  Fs, Disk, FileInfo, FileControl = FakeDisk.new(),
   Log = FakeLog.new(),
   Signals = FakeSignals.new(),
   Stdin = FakeStdin { input: [], stays_open: true },
@@ -64,4 +65,44 @@ test "without --seed, runs differ" {
   }
 
   expect drawn.size > 1
+}
+
+// Runs the game, and serves the first try at Monday. The route is clean if the seed is 1.
+fn serve_monday() {
+  Stdin.after(1s, "\r\r")
+  var time = 11s
+  for key in "dddddd aa dww ssaaaaa q".chars {
+    Stdin.after(time, "{key}")
+    time += if key == ' ' { 2s } else { 300ms }
+  }
+
+  expect main() == 0 and Stdout.out.contains("served clean")
+}
+
+test "records go under XDG_STATE_HOME, or else the home folder" {
+  run_as_written()
+  (state_home, folder) =
+    each((some("/state"), "/state"), (some(""), "/home/.local/state"), (none, "/home/.local/state"))
+  Env.vars["HOME"] = "/home"
+  if state_home is some(path) { Env.vars["XDG_STATE_HOME"] = path }
+  Random.below.answer_next(1)
+  serve_monday()
+  expect Stdout.out.contains("New record")
+  expect Fs.files.keys() == ["{folder}/one-clean-plate/records.json"]
+}
+
+test "with no home folder, the game plays on and keeps no records" {
+  run_as_written()
+  Random.below.answer_next(1)
+  serve_monday()
+  expect Stdout.out.contains("Records aren't being kept") and Fs.files.is_empty()
+}
+
+test "--seed sets no records" {
+  run_as_written()
+  Env.trusts_arguments = true
+  Env.arguments = ["--seed", "1"]
+  Env.vars["HOME"] = "/home"
+  serve_monday()
+  expect Stdout.out.contains("--seed sets no records") and Fs.files.is_empty()
 }

@@ -5,6 +5,7 @@ import ./app { App, Input }
 import ./cooking_page
 import ./help_page
 import ./layout
+import ./record_line
 import ./replay_page
 import ./result_page
 import ./room { ticks_per_second }
@@ -72,6 +73,10 @@ fn draw_page(app: App) -> Frame {
     :replay(replay) => replay_page.draw(edit frame, replay, app.kitchen.room)
     :served => result_page.draw_served(edit frame, app.kitchen, app.best_stars)
     :guest_left => result_page.draw_guest_left(edit frame, app.kitchen, app.best_stars)
+  }
+
+  if app.page is :briefing | :served | :guest_left {
+    record_line.draw(edit frame, app.book, app.kitchen.night, is_new: app.has_new_record)
   }
 
   frame

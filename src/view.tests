@@ -1,10 +1,15 @@
 // These tests type into the whole game, with no terminal.
 import random
+import system { FakeDisk }
 import ./bots { Bot }
 import ./floor { Fixture, Kind, Tile, step_toward }
 import ./glow { glows }
 import ./kitchen { Command }
 import ./nights { Night }
+import ./orders { Score }
+import ./record_book { RecordBook }
+
+with Fs, Disk, FileInfo, FileControl = FakeDisk.new()
 
 type Game { app: App, session: ui.Session }
 
@@ -539,4 +544,115 @@ test "a board that was dirtied during order 1 spoils order 2, and only that orde
   game.serve()
   expect game.shows("Order 3 of 8") and not game.shows("take") and game.shows("━ 90s")
   expect game.app.kitchen.served_earlier[0] == first
+}
+
+// Begins on Monday's briefing, with records that are kept on the fake disk.
+fn Game.with_records(is_read_only: Bool = false) -> Game {
+  app = App.new(1, RecordBook.new("state", is_read_only))
+  var game = Game { app, session: ui.Session.new((80, 24)) }
+  game.press("\r")
+  game
+}
+
+fn Game.record_line(edit self) -> Text { @screen().lines()[layout.score_row].trim() }
+
+// Starts from the briefing for the first try at Monday.
+fn Game.serve_monday_in(edit self, seconds: Int) {
+  @press("\r")
+  @walk_to(:bottom_fridge)
+  @wait(@app.kitchen.ticks_until_order())
+  for fixture in [Fixture.bottom_fridge, :bottom_board, :tongs] { @use(fixture) }
+  @walk_to(:door)
+  while @app.kitchen.seconds_waited() < seconds { @wait(1) }
+  @use(:door)
+  expect @shows("served clean in {seconds}s")
+}
+
+test "a record is saved as it's set, and lasts until it's beaten" {
+  var first = Game.with_records()
+  expect first.record_line() == "No record yet."
+  first.serve_monday_in(14)
+  expect first.record_line() == "New record: 14s!"
+
+  for (seconds, line) in [(14, "Record: 14s."), (20, "Record: 14s."), (12, "New record: 12s!")] {
+    var later = Game.with_records()
+    expect later.record_line() == "Record: 14s."
+    later.serve_monday_in(seconds)
+    expect later.record_line() == line
+  }
+
+  first.press("r")
+  expect first.record_line() == "Record: 12s."
+}
+
+test "a run with a seed shows the record, sets none, and says so" {
+  var fair = Game.with_records()
+  fair.serve_monday_in(14)
+  var seeded = Game.with_records(is_read_only: true)
+  expect seeded.record_line() == "Record: 14s.  --seed sets no records."
+  seeded.serve_monday_in(12)
+  expect seeded.record_line() == "Record: 14s.  --seed sets no records."
+}
+
+test "two games that are open at once keep the best of both" {
+  var first = Game.with_records(), second = Game.with_records()
+  first.serve_monday_in(12)
+  second.serve_monday_in(14)
+  expect second.record_line() == "Record: 12s."
+  second.press("\r\r")
+  second.serve()
+
+  var third = Game.with_records()
+  expect third.record_line() == "Record: 12s."
+  third.press("2")
+  expect third.record_line() == "Record: {second.app.kitchen.seconds_waited()}s."
+}
+
+test "Saturday's record is its page's totals, which a lost night and a new week leave alone" {
+  var game = Game.with_records()
+  game.press("6\r")
+  for _ in 0..2 { game.serve() }
+  game.wait(901)
+  expect game.app.page is :guest_left and game.record_line() == "No record yet."
+
+  game.press("\r\r")
+  for _ in 0..8 { game.serve() }
+  rows = game.read_rows()
+  record = "{rows.sum(row => row.stars)} stars in {rows.sum(row => row.seconds)}s"
+  expect game.record_line() == "New record: {record}!"
+  game.press("\r")
+  expect game.shows("Monday") and game.record_line() == "No record yet."
+  game.press("6")
+  expect game.record_line() == "Record: {record}."
+}
+
+test "the game plays on over records that it can't understand, and leaves them as they are" {
+  var rng = random.new(8)
+  noise = List.filled_by(64, _ => u8(rng.below(256)))
+  Fs.write_file("state/records.json", noise)
+  var game = Game.with_records()
+  expect game.record_line() == "Records aren't being kept."
+  game.serve_monday_in(14)
+  expect game.record_line() == "Records aren't being kept."
+  game.press("\r")
+  expect game.shows("Tuesday") and Fs.files["state/records.json"] == noise
+}
+
+test "the game plays on if the folder for records can't be made" {
+  var game = Game.with_records()
+  Fs.write_file("state", "a file")
+  game.serve_monday_in(14)
+  expect game.record_line() == "Records aren't being kept."
+  game.press("\r")
+  expect game.shows("Tuesday") and game.record_line() == "Records aren't being kept."
+}
+
+test "the longest line about records fits the screen" {
+  var book = RecordBook.new("state")
+  expect book.submit(:saturday, Score { stars: 20, seconds: 230 })
+  var game = Game.with_records(is_read_only: true)
+  Fs.write_file("state/records.json", "")
+  game.press("6")
+  expect game.record_line()
+    == "Record: 20 stars in 230s.  --seed sets no records.  Records aren't being kept."
 }

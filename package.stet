@@ -12,4 +12,4 @@ limits src/main.stet
   only src/app may use src/kitchen.Kitchen.remake
   only src/app may use src/kitchen.Kitchen.take_next_order
   only src/app may use src/record_book.RecordBook.submit
-  only src/record_book may use files
+  only src/record_book, test/run may use files

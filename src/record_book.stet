@@ -55,8 +55,10 @@ pub fn RecordBook.submit(edit self, night: Night, score: Score) -> Bool {
 fn file_in(folder: Path) -> Path { "{folder}/records.json" }
 
 fn load(folder: Path) -> Records {
-  saved = io.read(file_in(folder)) catch io.Error { reason: :missing, .. } { return Records.new() }
-  Records.decode(saved)
+  path = file_in(folder)
+  details = io.stat(path) else return Records.new()
+  if details.kind is not :file { fail io.error(path, :not_file) }  // A pipe would hang the game.
+  Records.decode(io.read(path))
 }
 
 // Another game may have saved since the last read, so this compares again while the others wait.

@@ -2,6 +2,7 @@
 //
 // Keep this to starting, a key or two and quitting. Test whole screens with a ui.Session.
 import exec
+import io
 import net
 import settings
 import tasks
@@ -17,7 +18,14 @@ fn wait_for(terminal: net.Conn, edit screen: tui.Pane, text: Str) {
 
 fn main() {
   program = settings.program("PROGRAM") else panic("PROGRAM isn't set")
+
+  // A pipe in place of the records mustn't hang the game.
+  io.make_folders("one-clean-plate")
+  :started(mkfifo) = exec.start("mkfifo one-clean-plate/records.json") else panic("no mkfifo")
+  if not exec.wait_for_end(mkfifo) is :exited(0) { panic("mkfifo failed") }
+
   options = exec.Start {
+    settings: [exec.EnvVar { name: "XDG_STATE_HOME", value: "." }],
     input: :terminal,
     output: :terminal,
     rows: 24,
@@ -31,6 +39,7 @@ fn main() {
   wait_for(terminal, edit screen, "One guest can't have sesame")
   terminal.add("\r".bytes)
   wait_for(terminal, edit screen, "Garden salad")
+  wait_for(terminal, edit screen, "Records aren't being kept")
   terminal.add("\r ".bytes)
   wait_for(terminal, edit screen, "Spotless so far")
   wait_for(terminal, edit screen, "∴ Ana's hands")

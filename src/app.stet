@@ -30,7 +30,9 @@ pub type App {
   tries: Map<Night, Int> = Map(),
 }
   // Whatever is pressed, the page that the player sees is true of the plate that they're holding.
-  claim if @page is :served { @kitchen.warrants(:served) }
+  claim if @page is :served {
+    @kitchen.warrants(:served) and @kitchen.orders_to_come.is_empty()
+  }
   claim if @page is :replay(replay) | :paused(some(replay)) {
     @kitchen.warrants(:rejected(replay.trail))
   }
@@ -45,6 +47,8 @@ pub fn App.handle(edit self, input: Input) {
   claim if @has_quit and not old @has_quit {
     input is :quit and (old @page) is :paused(_) | :welcome | :briefing | :served | :guest_left
   }
+
+  claim RecordBook.submit never called
 
   match (@page, input) {
     // The key for quitting is among the keys for walking, so at first it only pauses.
@@ -79,7 +83,14 @@ pub fn App.tick(edit self) {
 }
 
 fn App.conclude(edit self, outcome: Outcome) {
-  proved require @kitchen.warrants(outcome)
+  proved require @page is :cooking and @kitchen.warrants(outcome)
+
+  // A score is only put up for a record once every order of its night has been served.
+  claim before RecordBook.submit(_, night, _) {
+    night == (old @kitchen).night
+      and (old @kitchen).warrants(:served)
+      and (old @kitchen).orders_to_come.is_empty()
+  }
 
   match outcome {
     :served if not @kitchen.orders_to_come.is_empty() => @kitchen.take_next_order()

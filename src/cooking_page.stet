@@ -5,6 +5,7 @@ import ./glow { Glow }
 import ./kitchen { Kitchen }
 import ./layout
 import ./nights { family_menu, family_patience }
+import ./orders { Dish }
 import ./room { ticks_per_second }
 import ./scene { Scene }
 import ./styles
@@ -25,7 +26,7 @@ pub fn draw(edit frame: Frame, kitchen: Kitchen) {
     wanted: if kitchen.ticks_until_order() == 0 { wanted } else { none },
   })
 
-  draw_ticket(edit frame, kitchen)
+  draw_ticket(edit frame, Ticket.of(kitchen))
   draw_glow_list(edit frame, glows)
   draw_clock(edit frame, kitchen)
   (message, style) = status(kitchen)
@@ -58,7 +59,7 @@ pub fn hides_faded_traces(frame: Frame, one: Kitchen, other: Kitchen) -> ProofOn
 // Shows the kitchen and the ticket before anyone moves, so that the player can plan a route.
 pub fn draw_briefing(edit frame: Frame, kitchen: Kitchen) {
   layout.put_scene(edit frame, Scene { time: 0, bodies: kitchen.room.bodies, glows: Map() })
-  draw_ticket(edit frame, kitchen)
+  draw_ticket(edit frame, Ticket.of(kitchen))
   frame.put(1, layout.message_row, words.briefing(kitchen.night), styles.heading)
   frame.put(1, layout.message_row + 1, terms(kitchen), styles.plain)
   layout.put_keys(edit frame, [("Enter", "start"), layout.night_keys, ("Q", "quit")])
@@ -74,21 +75,31 @@ fn terms(kitchen: Kitchen) -> Text {
   "The guest will wait {order.patience}s. Serve within {order.par}s for every star."
 }
 
-fn draw_ticket(edit frame: Frame, kitchen: Kitchen) {
-  dish = kitchen.order.dish
-  paper = styles.paint(16, 254)
-  remake = if kitchen.remakes > 0 { "  take {kitchen.remakes + 1}" } else { "" }
-  var lines: List<(Text, Style)> = [(" NO SESAME!{remake}", styles.alarm)]
-  if kitchen.order_count() > 1 {
-    lines.push((" Order {kitchen.order_number()} of {kitchen.order_count()}", paper))
+type Ticket { dish: Dish, number: Int, count: Int, steps_done: Size, remakes: Size }
+
+fn Ticket.of(kitchen: Kitchen) -> Ticket {
+  Ticket {
+    dish: kitchen.order.dish,
+    number: kitchen.order_number(),
+    count: kitchen.order_count(),
+    steps_done: kitchen.steps_done,
+    remakes: kitchen.remakes,
   }
+}
+
+fn draw_ticket(edit frame: Frame, ticket: Ticket) {
+  Ticket { dish, number, count, steps_done, remakes } = ticket
+  paper = styles.paint(16, 254)
+  remake = if remakes > 0 { "  take {remakes + 1}" } else { "" }
+  var lines: List<(Text, Style)> = [(" NO SESAME!{remake}", styles.alarm)]
+  if count > 1 { lines.push((" Order {number} of {count}", paper)) }
 
   lines.push((" {dish.title}", Style { ..paper, bold: true }))
   for step, kind in dish.recipe() + [Kind.door] {
     lines.push(
-      if step < kitchen.steps_done {
+      if step < steps_done {
         (" ✓ {words.task(kind)}", styles.paint(244, 254))
-      } else if step == kitchen.steps_done {
+      } else if step == steps_done {
         (" ▸ {words.task(kind)}", styles.paint(231, 28, bold: true))
       } else {
         ("   {words.task(kind)}", paper)

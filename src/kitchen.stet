@@ -52,6 +52,18 @@ pub type Kitchen {
   claim every method {
     if (old @room).is_dirty(:plate) and not @room.is_dirty(:plate) { @steps_done == 0 }
   }
+  // An order is only put behind you if it's clean and fully cooked, and then it keeps its stars.
+  claim every method {
+    if @served_earlier == old @served_earlier {
+      @order == old @order
+        and @ordered_at == old @ordered_at
+        and @orders_to_come == old @orders_to_come
+    } else {
+      (old self).warrants(:served)
+        and @served_earlier == old @served_earlier + [(old self).serving()]
+        and [@order] + @orders_to_come == old @orders_to_come
+    }
+  }
 
 pub fn Kitchen.new(night: Night, seed: i128) -> Kitchen {
   cooks = night.staff().map(role => Cook.new(role, night.cook_step, seed))
@@ -144,6 +156,9 @@ pub fn Kitchen.remake(edit self) {
 // so the fresh one needs no washing.
 pub fn Kitchen.take_next_order(edit self) {
   proved require @warrants(:served) and not @orders_to_come.is_empty()
+  claim @steps_done == 0 and @remakes == 0 and @ordered_at == @room.traces.now
+  claim identical(@room, old @room) and identical(@cooks, old @cooks)
+  claim @hands_dry_at == old @hands_dry_at
 
   @served_earlier.push(@serving())
   @order = @orders_to_come.remove(0)

@@ -22,7 +22,7 @@ pub table Dish.recipe(self) -> [Kind] {
 
 // `par` is the seconds in which the dish earns every star, and `patience` is the seconds that the
 // guest will wait.
-pub data Order { dish: Dish, par: Size, patience: Size }
+pub data Order { dish: Dish, par: Size, patience: Size } where patience > 0
 
 // The longest wait, in seconds, that still earns this many stars.
 pub fn Order.deadline(self, stars: Int) -> Int {

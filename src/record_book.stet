@@ -27,6 +27,8 @@ pub fn RecordBook.is_working(self) -> Bool {
 }
 
 pub fn RecordBook.refresh(edit self) {
+  claim never uses files except [files.read]
+
   folder = @folder else return
   @records = load(folder) catch _ {
     @last_read_failed = true
@@ -38,6 +40,9 @@ pub fn RecordBook.refresh(edit self) {
 
 // Returns whether this score has been saved as a new record.
 pub fn RecordBook.submit(edit self, night: Night, score: Score) -> Bool {
+  claim if @is_read_only { save_if_better never called }
+  claim never uses files except [files.read, save_if_better]
+
   @refresh()
   if @is_read_only or @last_read_failed or not @records.is_beaten_by(night, score) { return false }
 

@@ -18,6 +18,23 @@ pub fn Records.is_beaten_by(self, night: Night, score: Score) -> Bool {
 
 // Keeps the score if it's a new record, and returns whether it was.
 pub fn Records.offer(edit self, night: Night, score: Score) -> Bool {
+  claim result == match (old @best).get(night) {
+    none => true
+    some(record) if night is :saturday =>
+      score.stars > record.stars or (score.stars == record.stars and score.seconds < record.seconds)
+    some(record) => score.seconds < record.seconds
+  }
+
+  claim every other: Night {
+    @best.get(other) == if result and other == night { score } else { (old @best).get(other) }
+  }
+
+  // The harm: no record goes missing, and none gets slower except for more stars on Saturday.
+  claim every other, was in old @best {
+    @best.get(other) is some(now)
+      and (now.seconds <= was.seconds or (other is :saturday and now.stars > was.stars))
+  }
+
   if not @is_beaten_by(night, score) { return false }
   @best[night] = score
   true

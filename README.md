@@ -3,12 +3,12 @@
 One guest can't have sesame, and everyone else has ordered it. Carry that guest's dish through a
 busy kitchen, while the other cooks spread traces from hand to handle to towel. A new trace glows for
 a moment, and after that you have to remember it. The head chef stops a spoiled plate at the door,
-replays the touches that reached it, and has you start again. There are five nights, each busier
-than the last, and quick service earns stars.
+replays the touches that reached it, and has you start again. There are five weeknights, each
+busier than the last, and then a long Saturday. Quick service earns stars, and sets records.
 
     stet build
     tmp/main             # needs a UTF-8 terminal of at least 80 by 24
-    tmp/main --seed 7    # the same habits for the same try at the same night
+    tmp/main --seed 7    # the same habits for the same try at the same night, and no new records
 
 | Key | What it does |
 |-|-|
@@ -18,10 +18,34 @@ than the last, and quick service earns stars.
 | Enter | Go on to the next page |
 | P, Esc or ? | Pause the kitchen or a replay, and show how to play |
 | R | Play a night again, once it's over |
+| 1 to 6 | On a briefing or a result page, go to that night |
 | Q | Quit. In the middle of a night, press it twice |
 
 People who share a tile are drawn on one row, so a crowd can hide a fixture for a moment. The
 "Just now" list then tells of its glow.
+
+## Saturday
+The guest brings the family, and none of them can have sesame. They order Monday's to Thursday's
+dishes twice each, one at a time, from Friday's kitchen. Each order comes the moment that the last
+is served, and nothing is cleaned in between, so a trace from the first can spoil the eighth.
+
+Each order has 90 seconds of its own. Three stars take 19 seconds for the salad, 24 for the soup, 30
+for the salmon and 38 for the noodles. A rejection remakes only the order in hand, but if any guest
+leaves, the night is lost.
+
+## Choosing a night
+All six nights are open from the start, by the keys 1 to 6. Looking at a briefing uses up no try,
+and keeps the week's stars, which are Monday's to Friday's. Enter leads from Friday to Saturday, and
+from Saturday to a new week.
+
+## Records
+A weeknight's record is its fewest seconds. Saturday's is its most stars, and among equals the
+fewest total seconds. A night's briefing and result page show it. A tie, a lost night and a run with
+`--seed` set none.
+
+Each record is saved as it's set, in `$XDG_STATE_HOME/one-clean-plate/records.json`, or else
+`~/.local/state/one-clean-plate/records.json`. If that can't be read, understood or saved, the game
+leaves it alone, says that records aren't being kept, and plays on. To start afresh, remove it.
 
 ## What's proved
 The game keeps a log of every touch and wash, and the proofs work outward from it.
@@ -54,6 +78,9 @@ The game keeps a log of every touch and wash, and the proofs work outward from i
 - Whatever is pressed, the game shows a dish as served only if it's clean and every step on the
   ticket is ticked off. It starts a replay only for a spoiled plate, with an unbroken list of
   touches for it. The guest leaves only when their patience has run out.
+- Saturday moves on from an order only if it's clean and fully cooked. Until then its clock isn't
+  reset, and afterward its time and stars don't change. The next one begins at its first step and
+  first take, with its own clock, and with the traces, the people and your wet hands as they were.
 - The game quits only when asked to, and only from a pause or between tries. Ctrl-C is apart from
   that, and works anywhere.
 
@@ -62,6 +89,14 @@ The game keeps a log of every touch and wash, and the proofs work outward from i
   it, unless it's washed sooner. Otherwise it has no glow, or has suds after a wash, needed or not.
 - The cooking page tells of traces only through that list of glows. If two kitchens have the same
   list and differ only in their logs, they're drawn alike, cell for cell.
+
+**Records** (src/records.stet, src/record_book.stet, src/app.stet)
+- A score replaces a night's record exactly when it's better, and leaves the other nights' alone.
+  That's about the records once they've been read. Reading and saving them is only tested.
+- No key puts a score up for a record, and the end of an order does so only if it was served and was
+  the night's last. That the score is the one on the page is only tested.
+- Looking up the records writes nothing, and nor does a score in a run that may only read them. That
+  `--seed` makes such a run is only tested.
 
 The proofs take the floor plan, the recipes, the times and what counts as "in front of" as the code
 gives them. They don't say that the clock runs, and they don't rule out a panic.
@@ -82,6 +117,10 @@ gives them. They don't say that the clock runs, and they don't rule out a panic.
   and with no other trace showing.
 - That with one seed, a try at a night goes the same way whatever came before it, and that nothing
   you do changes which fixtures a cook chooses.
+- That a saved record survives a kill, a power cut, a failing disk and other games that save at the
+  same moment, and that a file that isn't understood is left as it is.
+- Saturday's sequence of dishes and its totals, choosing a night, and that a seed's weeknights are
+  what they were before there was a Saturday.
 - That the game is fair. A bot that remembers everything serves every dish in time, a careless one
   is often caught, and one that scrubs everything never gets three stars.
 - The clock, the cooks' routines, the stars, keys that are pressed early, the pause, a terminal
@@ -89,7 +128,8 @@ gives them. They don't say that the clock runs, and they don't rule out a panic.
 
 ## What's checked in other ways
 - The limits in package.stet let only the room log a touch or a wash, and only the chef and the
-  glows ask for a thing's trail. The compiler enforces them.
+  glows ask for a thing's trail. In the game, only the record book uses files, and only in its own
+  folder. The compiler and the runtime enforce them.
 - As the game runs, it checks that someone who starts a step or a chore isn't busy, that chores are
   done at a fixture, that the jar isn't washed, and that a replay has a touch to show. It panics if
   one of those fails.

@@ -13,7 +13,7 @@ import ./view
 
 // Carry an allergy order through a kitchen full of sesame.
 data Options {
-  seed: Int?,  // play the same nights as the last time you used this number, for no records
+  seed: Int?,  // replay the nights that this number gave last time, and set no records
 }
 
 Options is cli.Cli { seed as "--seed N" }

@@ -1,7 +1,10 @@
 # Notes
 
 ## Open questions
-None.
+- Should Saturday's brief message about a served dish count its needless washes too? It doesn't,
+  since that would break rule 6: use a towel and wash your hands, and "0 of 1" tells you that the
+  towel is dirty, with orders still to cook. So the count waits for the night's result page. If you
+  want it at once, rule 6 needs an exception.
 
 ## Rules that must always hold
 Those about a plate or a dish hold for each of Saturday's orders.
@@ -20,7 +23,9 @@ Those about a plate or a dish hold for each of Saturday's orders.
    same moments, whatever you did before it.
 10. A saved record is never lost, and is only replaced by a better one that was really played, even
     if the game is killed or two are open at once.
-11. A seed keeps its tries at Monday to Friday. Adding a night doesn't change them.
+11. A seed keeps its tries, with the same touches, times and stars for the same keys. Adding a night
+    or counting washes doesn't change them.
+12. A dish's count of washes, and of needless ones, is true to what really happened in the kitchen.
 
 ## Other rules that a player would notice
 - The kitchen runs in real time, and doesn't wait for your keys.
@@ -69,12 +74,24 @@ Those about a plate or a dish hold for each of Saturday's orders.
   come twice, never twice running, in a sequence that depends only on the seed and the try.
 - Each later order comes the moment that the last is served, on a fresh plate, which shows no suds.
   Nothing else changes, and keys that are waiting still count.
-- A served dish's time and stars are shown for 4 seconds, on a row that no other message uses.
+- A served dish's time and stars are shown for 4 seconds, on a row that no other message uses. That
+  row adds "No washing" if there was none. Any other count of washes waits for the result page.
 - Each order has its own clock and its own takes, and 90 seconds of patience. Par is 19 seconds for
   the salad, 24 for the soup, 30 for the salmon and 38 for the noodles.
 - A rejection's list may reach back through earlier orders, so its times count from the start of
   the night. Only the order in hand is remade.
 - The night is lost when any guest leaves. Won or lost, its page lists and totals the served orders.
+
+### Needless washes
+- Every served dish has a count beside its time and stars on the result page, even if Saturday was
+  lost: "Needless washes: 1 of 3", or "No washing". Saturday's total has none.
+- A wash is your washing your hands, or your scrubbing a station or a towel. It counts when it
+  finishes, and is needless if there was no sesame on that thing just before. So it's needed if a
+  cook dirties the thing meanwhile, and needless if Gus finishes scrubbing it first. When you both
+  finish at the same moment, he's first.
+- A dish's washes are those since the kitchen started, or since the dish before it was served,
+  through the wait for the order and every take.
+- The count is only advice. It plays no part in stars or records, and isn't saved.
 
 ### Records
 - A weeknight's record is its fewest seconds. Saturday's is its most stars, and then its fewest

@@ -204,6 +204,30 @@ test "a seed keeps its first three tries at each weeknight" {
   ]
 }
 
+test "a seed keeps its touches, times and stars, on every night" {
+  var touches = List<u64>(), earned = List<List<(Int, Int)>>()
+  for night in Night.all {
+    var app = at_first_briefing(7)
+    app.handle(:choose(night))
+    app.handle(:confirm)
+    app.play(if night is :saturday { :attentive } else { :anxious })
+    expect app.page is :served
+    touches.push(fingerprint(app.kitchen.room.traces.log))
+    earned.push(app.kitchen.servings().map(serving => (serving.seconds, serving.stars)))
+  }
+
+  // These were taken before washes were counted.
+  expect touches == [283978316, 297909031, 459724896, 351627997, 165788676, 117387978]
+  expect earned == [
+    [(20, 2)],
+    [(27, 2)],
+    [(38, 1)],
+    [(48, 1)],
+    [(60, 1)],
+    [(21, 3), (28, 3), (17, 3), (21, 3), (35, 3), (22, 2), (28, 2), (41, 2)],
+  ]
+}
+
 test "keys that are pressed during a pause do nothing afterward" {
   var app = at_first_briefing()
   start = app.kitchen.room.bodies[:you].tile

@@ -24,6 +24,6 @@ test "a spoiled plate is rejected with its trail, cooked or not" {
 
 test "washing your hands afterward doesn't save the plate" {
   var traces = spoiled()
-  traces.wash(:hands(:you))
+  _ = traces.wash(:hands(:you))
   expect inspect(traces, is_cooked: true) is :rejected(_)
 }

@@ -26,7 +26,7 @@ test "the plate glows like anything else, whichever side of the touch it's on" {
 test "a wash looks the same whether or not it was needed" {
   var traces = Traces.new()
   if each(true, false) { traces.touch(ana, sesame) }
-  traces.wash(ana)
+  _ = traces.wash(ana)
   for _ in 0..12 {
     expect glows(traces) == Map.of_pairs([(ana, Glow.suds)])
     traces.tick()
@@ -37,7 +37,7 @@ test "a wash looks the same whether or not it was needed" {
 
 test "a trace on something that was just washed is the newest glow" {
   var traces = Traces.new()
-  traces.wash(ana)
+  _ = traces.wash(ana)
   traces.touch(:hands(:ben), sesame)
   traces.touch(ana, :hands(:ben))
   expect glows(traces).keys() == [:hands(:ben), ana]

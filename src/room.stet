@@ -2,6 +2,7 @@
 import ./floor { Direction, Fixture, Tile }
 import ./things { Person, Thing }
 import ./traces { Action, Event, Traces, carries }
+import ./washes { Washes }
 
 // All times are in ticks.
 pub const ticks_per_second = 10
@@ -21,7 +22,12 @@ pub data Body { tile: Tile, job: Job? = none, free_at: Size = 0 }
 pub type Bodies = Map<Person, Body>
 
 // `film` has the bodies as they were at the end of each earlier tick, for the chef's replay.
-pub type Room { pub readonly traces: Traces, pub readonly bodies: Bodies, film: List<Bodies> = [] }
+pub type Room {
+  pub readonly traces: Traces,
+  pub readonly bodies: Bodies,
+  pub readonly your_washes: Washes = Washes {},
+  film: List<Bodies> = [],
+}
   // Whatever anyone does, sesame only gets onto a thing that's in the same place as a dirty one.
   claim every method {
     every thing: Thing {
@@ -147,8 +153,8 @@ pub fn Room.finish_job(edit self, person: Person) -> Chore? {
   match job.chore {
     :handle | :dry_hands => {}
     :cook => if person is :you { @touch(what_meets_the_food(fixture), :plate) }
-    :wash_hands => @traces.wash(:hands(person))
-    :scrub => @traces.wash(:fixture(fixture))
+    :wash_hands => @wash(person, :hands(person))
+    :scrub => @wash(person, :fixture(fixture))
   }
 
   @bodies[person].job = none
@@ -158,7 +164,7 @@ pub fn Room.finish_job(edit self, person: Person) -> Chore? {
 pub fn Room.wash_plate(edit self) {
   claim @has_logged(old self, [:wash(:plate)])
 
-  @traces.wash(:plate)
+  _ = @traces.wash(:plate)
 }
 
 // Where there's only a handle, the food goes onto the plate by hand.
@@ -174,6 +180,11 @@ fn Room.touch(edit self, a: Thing, b: Thing) {
   proved require are_together(@bodies, a, b)
 
   @traces.touch(a, b)
+}
+
+fn Room.wash(edit self, person: Person, thing: Thing) {
+  had_sesame = @traces.wash(thing)
+  if person is :you { @your_washes.add(had_sesame) }
 }
 
 pub spec fn Room.is_dirty(self, thing: Thing) -> Bool { carries(@traces.log, thing) }

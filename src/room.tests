@@ -16,6 +16,10 @@ fn Room.go(edit self, person: Person, goal: Fixture) {
 fn Room.work(edit self, person: Person, chore: Chore, fixture: Fixture) {
   @go(person, fixture)
   @start_job(person, chore)
+  @finish(person)
+}
+
+fn Room.finish(edit self, person: Person) {
   while @finish_job(person) is none { @tick() }
 }
 
@@ -116,4 +120,47 @@ test "the film shows where everyone was" {
   room.walk(:you, :up, 1)
   expect room.bodies_at(0)[:you].tile == at_jar
   expect room.bodies_at(1)[:you].tile == Tile { x: 6, y: 2 }
+}
+
+test "your wash is needless exactly if there was no sesame on the thing" {
+  (chore, fixture, thing) = each(
+    (Chore.wash_hands, Fixture.top_sink, Thing.hands(:you)),
+    (:scrub, :top_board, :fixture(:top_board)),
+    (:scrub, :top_towel, :fixture(:top_towel)),
+  )
+  var room = Room.new([(:you, at_jar)])
+  for handled in [Fixture.jar, :top_board, :top_towel] { room.work(:you, :handle, handled) }
+  expect room.has_sesame(thing)
+  room.work(:you, chore, fixture)
+  expect room.your_washes == Washes { total: 1, needless: 0 }
+  room.work(:you, chore, fixture)
+  expect room.your_washes == Washes { total: 2, needless: 1 }
+}
+
+test "drying your hands, the washed plate and other people's washes aren't counted" {
+  var room = after_the_jar()
+  room.work(:you, :dry_hands, :bottom_towel)
+  room.wash_plate()
+  room.work(:ana, :scrub, :tongs)
+  room.work(:ana, :wash_hands, :top_sink)
+  expect room.your_washes == Washes {}
+}
+
+test "a wash is needed if sesame arrives while it's under way" {
+  var room = after_the_jar()
+  room.go(:you, :top_sink)
+  room.start_job(:you, :wash_hands)
+  room.go(:ana, :top_sink)
+  expect room.has_sesame(:hands(:you)) and room.your_washes == Washes {}
+  room.finish(:you)
+  expect room.your_washes == Washes { total: 1, needless: 0 }
+}
+
+test "a scrub is needless if Gus finishes the same one first" {
+  var room = Room.new([(:you, at_jar), (:gus, Tile { x: 10, y: 5 })])
+  for fixture in [Fixture.jar, :tongs] { room.work(:you, :handle, fixture) }
+  (first, second, needless) = each((Person.gus, Person.you, 1), (:you, :gus, 0))
+  for person in [first, second] { room.start_job(person, :scrub) }
+  for person in [first, second] { room.finish(person) }
+  expect room.your_washes == Washes { total: 1, needless }
 }

@@ -129,10 +129,12 @@ pub fn Traces.touch(edit self, a: Thing, b: Thing) {
   @log.push(Event { time: @now, action: :touch(a, b) })
 }
 
-pub fn Traces.wash(edit self, thing: Thing) {
+// Returns whether there was sesame to wash off.
+pub fn Traces.wash(edit self, thing: Thing) -> Bool {
   require thing != sesame
   claim @log == old @log + [Event { time: @now, action: :wash(thing) }]
 
-  _ = @trails.swap_remove(thing)
+  had_sesame = @trails.swap_remove(thing) is not none
   @log.push(Event { time: @now, action: :wash(thing) })
+  had_sesame
 }

@@ -10,7 +10,7 @@ fn after(actions: [Action]) -> Traces {
     traces.tick()
     match action {
       :touch(a, b) => traces.touch(a, b)
-      :wash(thing) => traces.wash(thing)
+      :wash(thing) => _ = traces.wash(thing)
     }
   }
 

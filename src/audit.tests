@@ -7,6 +7,7 @@ import ./play { Wanderer }
 import ./room { Bodies, Chore, Room }
 import ./things { Person, Thing }
 import ./traces { Action, Event, Link }
+import ./washes { Washes }
 
 const jar: Thing = :fixture(:jar)
 
@@ -60,12 +61,15 @@ table ticks_for(chore: Chore) -> Int {
 
 // An onlooker, who works out from what people are doing what must have been touched or washed.
 // `cooked` has the kinds of fixture that the food on the plate has been through.
+// `washes` has a count for each order so far, and `your_last_wash` is a position in the log.
 type Audit {
   bodies: Bodies,
   began_at: Map<Person, Int> = Map(),
   cooked: List<Kind> = [],
   dirty: Set<Thing> = Set.of([jar]),
   events_seen: Size = 0,
+  washes: List<Washes> = [Washes {}],
+  your_last_wash: Int? = none,
 }
 
 // Returns what must have happened in the tick that has just ended. The player moves last.
@@ -92,7 +96,9 @@ fn Audit.watch(edit self, room: Room) -> List<Action> {
       }
       (some(job), none) => {
         expect room.now() - @began_at[person] == ticks_for(job.chore)
-        actions.append(@end_chore(person, job.chore, fixture_by(after.tile)))
+        ending = @end_chore(person, job.chore, fixture_by(after.tile))
+        if person is :you and ending is [:wash(_)] { @your_last_wash = @events_seen + actions.size }
+        actions.append(ending)
       }
       else => expect after.job == before.job
     }
@@ -128,7 +134,7 @@ fn Audit.catch_up(edit self, kitchen: Kitchen, actions: [Action]) {
   expect room.traces.log[@events_seen..].map(event => event.action) == actions
   expect kitchen.steps_done == @cooked.size
     and @cooked == kitchen.order.dish.recipe()[..@cooked.size]
-  for event in room.traces.log[@events_seen..] {
+  for offset, event in room.traces.log[@events_seen..] {
     expect event.time == room.now()
     match event.action {
       :touch(a, b) => {
@@ -137,6 +143,7 @@ fn Audit.catch_up(edit self, kitchen: Kitchen, actions: [Action]) {
       }
       :wash(thing) => {
         if thing is not :plate { expect_washer(thing, room.bodies) }
+        if @your_last_wash == @events_seen + offset { @count_wash(thing) }
         _ = @dirty.swap_remove(thing)
       }
     }
@@ -146,6 +153,14 @@ fn Audit.catch_up(edit self, kitchen: Kitchen, actions: [Action]) {
   for thing in all_things() {
     expect (room.traces.trail(thing) is not none) == @dirty.has(thing)
   }
+
+  expect kitchen.servings().map(serving => serving.washes) == @washes
+}
+
+fn Audit.count_wash(edit self, thing: Thing) {
+  edit count = @washes[@washes.size - 1]
+  count.total += 1
+  if not @dirty.has(thing) { count.needless += 1 }
 }
 
 // Hands are washed at a sink, and a fixture by someone who is in front of it.
@@ -196,6 +211,7 @@ fn play_and_audit(night: Night, seed: Int) -> List<Rejection> {
         last_served_at = kitchen.room.now()
         kitchen.take_next_order()
         audit.cooked.clear()
+        audit.washes.push(Washes {})
         audit.catch_up(kitchen, [])
       }
       :guest_left => return rejections

@@ -8,6 +8,7 @@ import ./orders { Order, Serving }
 import ./room { Chore, Room, ticks_per_second }
 import ./things { Person, Thing }
 import ./traces { Link, leads_to }
+import ./washes { Washes }
 
 const at_the_door = Tile { x: 5, y: 7 }
 const air_drying_ticks = 50
@@ -34,6 +35,7 @@ pub type Notice =
   | unfinished
 
 // `order` is the one in hand, and `steps_done` and `remakes` are about that one alone.
+// `earlier_washes` is where the room's count stood when the last dish was served.
 pub type Kitchen {
   pub readonly night: Night,
   pub readonly room: Room,
@@ -43,6 +45,7 @@ pub type Kitchen {
   pub readonly steps_done: Size = 0,
   pub readonly remakes: Size = 0,
   ordered_at: Size = order_time,
+  earlier_washes: Washes = Washes {},
   cooks: List<Cook>,
   waiting_commands: List<Command> = [],
   hands_dry_at: Size = 0,
@@ -84,7 +87,12 @@ pub fn Kitchen.ticks_left(self) -> Int { @order.patience * ticks_per_second - @t
 
 // What the order in hand earns, if it's served now.
 pub fn Kitchen.serving(self) -> Serving {
-  Serving { dish: @order.dish, seconds: @seconds_waited(), stars: @order.stars(@seconds_waited()) }
+  Serving {
+    dish: @order.dish,
+    seconds: @seconds_waited(),
+    stars: @order.stars(@seconds_waited()),
+    washes: @room.your_washes.since(@earlier_washes),
+  }
 }
 
 // Every order so far, once the one in hand has been served.
@@ -163,6 +171,7 @@ pub fn Kitchen.take_next_order(edit self) {
   @served_earlier.push(@serving())
   @order = @orders_to_come.remove(0)
   @ordered_at = @room.now()
+  @earlier_washes = @room.your_washes
   @steps_done = 0
   @remakes = 0
 }

@@ -373,3 +373,16 @@ test "the next order leaves wet hands wet, and the room and your waiting keys as
   expect kitchen.room == before.room and kitchen.wet_ticks_left() == before.wet_ticks_left()
   expect kitchen.waiting_commands == [:walk(:up)]
 }
+
+test "each dish has the washes since the one before it was served" {
+  var kitchen = Kitchen { ..alone(), orders_to_come: List.filled(2, weeknights[:monday]) }
+  for count in [2, 0, 1] {
+    for _ in 0..count { expect perform_at(edit kitchen, :top_pan, :scrub) is none }
+    kitchen.use_each([:top_fridge, :top_board, :tongs])
+    expect perform_at(edit kitchen, :door, :use) == :served
+    _ = carry_on(edit kitchen, :served)
+  }
+
+  expect kitchen.servings().map(serving => serving.washes)
+    == [Washes { total: 2, needless: 2 }, Washes {}, Washes { total: 1, needless: 1 }]
+}

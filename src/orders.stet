@@ -1,5 +1,6 @@
 // What a guest can ask for, and the stars that quick service earns.
 import ./floor { Kind }
+import ./washes { Washes }
 
 pub const max_stars = 3
 const grace_seconds = 10
@@ -38,7 +39,7 @@ pub fn Order.stars(self, seconds_waited: Int) -> Int {
 }
 
 // An order that has been served, with the whole seconds that it took.
-pub data Serving { dish: Dish, seconds: Int, stars: Int }
+pub data Serving { dish: Dish, seconds: Int, stars: Int, washes: Washes }
 
 pub data Score { stars: Size, seconds: Size }
 

@@ -7,3 +7,8 @@ pub fn Washes.add(edit self, had_sesame: Bool) {
   @total += 1
   if not had_sesame { @needless += 1 }
 }
+
+// The washes that have been added since the count stood at `earlier`.
+pub fn Washes.since(self, earlier: Washes) -> Washes {
+  Washes { total: @total - earlier.total, needless: @needless - earlier.needless }
+}

@@ -63,7 +63,7 @@ fn distance(kitchen: Kitchen, fixture: Fixture) -> Int {
 }
 
 // Heads for the fixture, and keeps a tile away from anyone who is walking.
-fn go_and_use(kitchen: Kitchen, goal: Fixture) -> Command? {
+pub fn go_and_use(kitchen: Kitchen, goal: Fixture) -> Command? {
   start = kitchen.room.bodies[:you].tile
   if start.is_at(goal) { return :use }
 

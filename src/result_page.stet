@@ -41,7 +41,8 @@ pub fn draw_served(edit frame: Frame, kitchen: Kitchen, best: Map<Night, Int>) {
     draw_servings(edit frame, kitchen.servings())
   } else {
     serving = kitchen.serving()
-    draw_table(edit frame, full_plate, words.praise(serving), styles.good, review(serving.stars))
+    headline = "{words.praise(serving)}  {words.washing(serving.washes)}"
+    draw_table(edit frame, full_plate, headline, styles.good, review(serving.stars))
     draw_week(edit frame, best)
   }
 

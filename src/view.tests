@@ -1,13 +1,14 @@
 // These tests type into the whole game, with no terminal.
 import random
 import system { FakeDisk }
-import ./bots { Bot }
+import ./bots { Bot, go_and_use }
 import ./floor { Fixture, Kind, Tile, step_toward }
 import ./glow { glows }
 import ./kitchen { Command }
 import ./nights { Night }
 import ./orders { Score }
 import ./record_book { RecordBook }
+import ./things { Thing }
 
 with Fs, Disk, FileInfo, FileControl = FakeDisk.new()
 
@@ -655,4 +656,138 @@ test "the longest line about records fits the screen" {
   game.press("6")
   expect game.record_line()
     == "Record: 20 stars in 230s.  --seed sets no records.  Records aren't being kept."
+}
+
+// Begins with seed 7's first try at a night under way.
+fn Game.on_night(digit: Int) -> Game {
+  var game = Game { app: App.new(7), session: ui.Session.new((80, 24)) }
+  game.press("\r{digit}\r")
+  game
+}
+
+fn Game.scrub(edit self, goal: Fixture) {
+  @walk_to(goal)
+  @press("e")
+  @wait(41)
+}
+
+fn Game.is_dirty(self, thing: Thing) -> Bool { @app.kitchen.room.traces.trail(thing) is not none }
+
+// Gets to a fixture as quickly as it can without running into anyone.
+fn Game.hurry_to(edit self, goal: Fixture) {
+  while not @tile().is_at(goal) or not @app.kitchen.room.is_free(:you) {
+    expect @app.page is :cooking
+    if @app.kitchen.room.is_free(:you) and go_and_use(@app.kitchen, goal) is some(command) {
+      @press(key_for(command))
+    }
+
+    @app.tick()
+  }
+}
+
+// Cooks at these stations with no washing, and shows the chef, in no less than `seconds`.
+fn Game.serve_by(edit self, route: [Fixture], seconds: Int = 0) {
+  for station in route {
+    @hurry_to(station)
+    @wait(max(@app.kitchen.ticks_until_order(), @app.kitchen.wet_ticks_left()))
+    @press(" ")
+    @wait(16)
+  }
+
+  @hurry_to(:door)
+  while @app.kitchen.seconds_waited() < seconds { @wait(1) }
+  @use(:door)
+}
+
+test "a dish that's served with no wash says so, beside its time and stars" {
+  var game = Game.on_night(1)
+  game.serve_by([:bottom_fridge, :bottom_board, :tongs], seconds: 12)
+  expect game.shows("Garden salad, served clean in 12s  ★★★  No washing")
+}
+
+test "a wash before the order counts, costs no stars, and isn't carried into the next try" {
+  var game = Game.on_night(1)
+  game.use(:bottom_sink)
+  expect game.app.kitchen.ticks_until_order() > 0
+  game.serve_by([:bottom_fridge, :bottom_board, :tongs], seconds: 10)
+  expect game.shows("served clean in 10s  ★★★  Needless washes: 1 of 1")
+  game.press("r\r")
+  game.serve()
+  expect game.shows("No washing")
+}
+
+test "the second scrub of a board is needless, whichever board is then used" {
+  var game = Game.on_night(2)
+  while not game.is_dirty(:fixture(:bottom_board)) { game.wait(1) }
+  game.wait(30)
+  for _ in 0..2 { game.scrub(:bottom_board) }
+  game.serve_by([:bottom_fridge, each(Fixture.bottom_board, :top_board), :bottom_pan, :ladle])
+  expect game.shows("Needless washes: 1 of 2")
+}
+
+test "washing off what a towel gave you is needed, and drying isn't a wash" {
+  var game = Game.on_night(2)
+  while not game.is_dirty(:fixture(:top_towel)) { game.wait(1) }
+  for fixture in [Fixture.top_towel, :top_sink, :bottom_towel] { game.use(fixture) }
+  game.serve()
+  expect game.shows("Needless washes: 0 of 1")
+}
+
+test "a dish has the washes of every take, but not the remade plate's" {
+  var game = Game.on_night(1)
+  game.scrub(:bottom_pan)
+  game.serve_by([:bottom_fridge, :top_board])
+  expect game.shows("REJECTED") and game.is_dirty(:hands(:you))
+  game.press("\r")
+  game.use(:bottom_sink)
+  game.serve_by([:top_fridge, :bottom_board, :tongs])
+  expect game.shows("Needless washes: 1 of 2")
+}
+
+test "a refused scrub isn't a wash, and nor is anyone else's" {
+  var game = Game.on_night(4)
+  game.walk_to(:bottom_sink)
+  game.press("e")
+  game.wait(1)
+  expect game.shows("That can't be scrubbed.")
+  game.wait(380)  // By now, Gus has scrubbed a clean way through.
+  game.serve_by([:bottom_board, :top_fridge, :bottom_pan, :ladle, :bottom_board, :tongs])
+  log = game.app.kitchen.room.traces.log
+  expect log.any(event => event.action is :wash(:fixture(_)))
+  expect log.any(event => event.action is :wash(:hands(_)))
+  expect game.shows("No washing")
+}
+
+test "a dish that's never served gets no count, and leaves none for the next try" {
+  var game = Game.on_night(1)
+  for _ in 0..2 { game.use(:bottom_sink) }
+  game.wait(701)
+  expect game.shows("gone home hungry") and not game.shows("wash")
+  game.press("\r\r")
+  game.serve()
+  expect game.shows("No washing")
+}
+
+test "washes play no part in a record, and aren't saved with it" {
+  Fs.write_file("state/records.json", `{"best":[["monday",{"stars":3,"seconds":14}]]}`)
+  var game = Game.with_records()
+  game.press("\r")
+  game.use(:bottom_sink)
+  game.serve_by([:bottom_fridge, :bottom_board, :tongs], seconds: 12)
+  expect game.shows("Needless washes: 1 of 1") and game.record_line() == "New record: 12s!"
+  game.press("r\r")
+  game.serve_by([:bottom_fridge, :bottom_board, :tongs], seconds: 12)
+  expect game.shows("in 12s  ★★★  No washing") and game.record_line() == "Record: 12s."
+  expect Fs.files["state/records.json"] == `{"best":[["monday",{"stars":3,"seconds":12}]]}`.bytes
+}
+
+test "the longest dish fits the screen, with a count of two digits" {
+  var game = Game.on_night(5)
+  for _ in 0..10 { game.use(:bottom_sink) }
+  game.serve()
+  serving = game.app.kitchen.serving()
+  expect serving.washes.needless >= 10
+    and game.screen().lines()[8].trim()
+      == "Birthday banquet, served clean in {serving.seconds}s  ★☆☆  Needless washes: "
+        + "{serving.washes.needless} of {serving.washes.total}"
 }

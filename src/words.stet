@@ -5,6 +5,7 @@ import ./nights { Night }
 import ./orders { Serving, max_stars }
 import ./room { Chore }
 import ./things { Thing }
+import ./washes { Washes }
 
 pub fn name(thing: Thing) -> Text {
   match thing {
@@ -53,6 +54,11 @@ pub fn stars(earned: Int) -> Text { "★".repeat(earned) + "☆".repeat(max_star
 
 pub fn praise(serving: Serving) -> Text {
   "{serving.dish.title}, served clean in {serving.seconds}s  {stars(serving.stars)}"
+}
+
+pub fn washing(washes: Washes) -> Text {
+  if washes.total == 0 { return "No washing" }
+  "Needless washes: {washes.needless} of {washes.total}"
 }
 
 // Tells of a touch that passed sesame from one thing to another.

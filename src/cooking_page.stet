@@ -33,6 +33,11 @@ pub fn draw(edit frame: Frame, kitchen: Kitchen) {
   frame.put(1, layout.message_row + 1, message, style)
   if kitchen.served_earlier.last() is some(serving) and kitchen.ticks_waited() < praise_ticks {
     frame.put(1, layout.score_row, words.praise(serving), styles.good)
+
+    // Any other count waits for the result page. Hands that needed washing give away a dirty towel.
+    if serving.washes.total == 0 {
+      frame.append("  {words.washing(serving.washes)}", styles.good)
+    }
   }
 
   layout.put_keys(edit frame, [

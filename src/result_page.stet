@@ -89,7 +89,8 @@ fn draw_week(edit frame: Frame, best: Map<Night, Int>) {
 fn draw_servings(edit frame: Frame, servings: [Serving]) {
   for row, serving in servings {
     title = "{row + 1}  {serving.dish.title}"
-    line = serving_line(title, serving.seconds, words.stars(serving.stars))
+    washing = words.washing(serving.washes)
+    line = serving_line(title, serving.seconds, words.stars(serving.stars), washing)
     layout.put_centered(edit frame, servings_row + row, line, styles.plain)
   }
 
@@ -98,6 +99,6 @@ fn draw_servings(edit frame: Frame, servings: [Serving]) {
   layout.put_centered(edit frame, servings_row + servings.size, last_line, styles.heading)
 }
 
-fn serving_line(title: Str, seconds: Int, stars: Str) -> Text {
-  title.pad_end(19) + "{seconds}s  ".pad_start(6) + stars.pad_end(8)
+fn serving_line(title: Str, seconds: Int, stars: Str, washing: Str = "") -> Text {
+  title.pad_end(19) + "{seconds}s  ".pad_start(6) + stars.pad_end(8) + washing.pad_end(25)
 }

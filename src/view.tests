@@ -9,6 +9,7 @@ import ./nights { Night }
 import ./orders { Score }
 import ./record_book { RecordBook }
 import ./things { Thing }
+import ./words
 
 with Fs, Disk, FileInfo, FileControl = FakeDisk.new()
 
@@ -419,16 +420,17 @@ fn Game.serve(edit self) {
 }
 
 // A row of Saturday's result, as a player would read it.
-data Row { dish: Text, seconds: Int, stars: Int }
+data Row { dish: Text, seconds: Int, stars: Int, washing: Text }
 
 // Reads the list of served orders, and expects the line below it to add them up.
 fn Game.read_rows(edit self) -> List<Row> {
   var rows = List<Row>()
   lines = @screen().lines()[12..].map(line => line.words().list().join(" "))
-  while lines[rows.size].words().list() is [number, adjective, noun, time, stars] {
+  while lines[rows.size].words().list() is [number, adjective, noun, time, stars, ..] {
     expect number == "{rows.size + 1}"
     seconds = time.trim_suffix("s").to_int() else panic("{time} isn't a time")
-    rows.push(Row { dish: "{adjective} {noun}", seconds, stars: stars.count("★") })
+    washing = lines[rows.size].words().list()[5..].join(" ")
+    rows.push(Row { dish: "{adjective} {noun}", seconds, stars: stars.count("★"), washing })
   }
 
   total_stars = rows.sum(row => row.stars).with_noun("star", "stars")
@@ -447,7 +449,8 @@ test "Saturday's orders come one after another, and are listed with their own ti
     expect game.shows("━ 90s") and game.shows("★★★ for {order.par}s more") and not game.shows("✓")
     game.serve()
     seconds = (game.app.kitchen.room.now() - ordered_at).ceil_div(10)
-    expected.push(Row { dish: order.dish.title, seconds, stars: order.stars(seconds) })
+    washing = words.washing(game.app.kitchen.servings()[number - 1].washes)
+    expected.push(Row { dish: order.dish.title, seconds, stars: order.stars(seconds), washing })
   }
 
   expect game.read_rows() == expected
@@ -790,4 +793,35 @@ test "the longest dish fits the screen, with a count of two digits" {
     and game.screen().lines()[8].trim()
       == "Birthday banquet, served clean in {serving.seconds}s  ★☆☆  Needless washes: "
         + "{serving.washes.needless} of {serving.washes.total}"
+}
+
+test "each of Saturday's dishes has its own count, which waits for the result page" {
+  var game = Game.on_saturday(6)
+  counts: List<Text> = ["Needless washes: 2 of 5", "No washing", "Needless washes: 0 of 2"]
+  for _ in 0..2 { game.use(:bottom_sink) }
+  for count in counts {
+    game.serve()
+    expect game.shows("served clean") and not game.shows("Needless")
+    expect game.shows("No washing") == (count == "No washing")
+  }
+
+  is_won = each(true, false)
+  game.use(:bottom_sink)
+  if is_won {
+    for _ in 0..5 { game.serve() }
+  } else {
+    while game.app.page is :cooking { game.app.tick() }
+  }
+
+  rows = game.read_rows()
+  expect rows.size == (if is_won { 8 } else { 3 }) and rows[..3].map(row => row.washing) == counts
+}
+
+test "a Saturday row fits the screen, with a count of two digits" {
+  var game = Game.on_saturday(7)
+  game.hurry_to(:bottom_sink)
+  for _ in 0..30 { game.use(:bottom_sink) }
+  game.serve()
+  while game.app.page is :cooking { game.app.tick() }
+  expect game.shows("1  Tomato soup      81s  ★☆☆     Needless washes: 30 of 32")
 }

@@ -67,6 +67,8 @@ pub type Kitchen {
         and [@order] + @orders_to_come == old @orders_to_come
     }
   }
+  claim @earlier_washes.total == @served_earlier.sum(serving => serving.washes.total)
+  claim @earlier_washes.needless == @served_earlier.sum(serving => serving.washes.needless)
 
 pub fn Kitchen.new(night: Night, seed: i128) -> Kitchen {
   cooks = night.staff().map(role => Cook.new(role, night.cook_step, seed))
@@ -96,7 +98,13 @@ pub fn Kitchen.serving(self) -> Serving {
 }
 
 // Every order so far, once the one in hand has been served.
-pub fn Kitchen.servings(self) -> List<Serving> { @served_earlier + [@serving()] }
+pub fn Kitchen.servings(self) -> List<Serving> {
+  // No wash is lost between dishes, or charged to two of them.
+  claim result.sum(serving => serving.washes.total) == @room.your_washes.total
+  claim result.sum(serving => serving.washes.needless) == @room.your_washes.needless
+
+  @served_earlier + [@serving()]
+}
 
 pub fn Kitchen.order_number(self) -> Int { @served_earlier.size + 1 }
 pub fn Kitchen.order_count(self) -> Int { @order_number() + @orders_to_come.size }
@@ -139,11 +147,22 @@ pub spec fn Kitchen.warrants(self, outcome: Outcome) -> Bool {
   }
 }
 
-// Whether two kitchens are the same in everything but the record of touches and washes.
+// Whether two kitchens are the same in everything but the record of touches and washes, and how
+// many of those washes were needless.
 pub spec fn Kitchen.differs_only_in_traces(self, other: Kitchen) -> Bool {
-  identical(other, Kitchen { ..self, room: other.room })
+  identical(other, Kitchen {
+    ..self,
+    room: other.room,
+    served_earlier: other.served_earlier,
+    earlier_washes: other.earlier_washes,
+  })
+    and @served_earlier.map(without_needless) == other.served_earlier.map(without_needless)
     and identical(@room.bodies, other.room.bodies)
     and @room.traces.now == other.room.traces.now
+}
+
+spec fn without_needless(serving: Serving) -> Serving {
+  Serving { ..serving, washes: Washes { total: serving.washes.total } }
 }
 
 // Starts the order again on a washed plate. Every other trace stays where it is.
@@ -167,6 +186,7 @@ pub fn Kitchen.take_next_order(edit self) {
   claim @steps_done == 0 and @remakes == 0 and @ordered_at == @room.traces.now
   claim identical(@room, old @room) and identical(@cooks, old @cooks)
   claim @hands_dry_at == old @hands_dry_at
+  claim @serving().washes == Washes {}
 
   @served_earlier.push(@serving())
   @order = @orders_to_come.remove(0)

@@ -44,6 +44,8 @@ pub type Room {
       if (old self).is_dirty(thing) and not @is_dirty(thing) { (old self).has_been_washed(thing) }
     }
   }
+  // A wash is only counted as it finishes.
+  claim every method except [finish_job] { @your_washes == old @your_washes }
 
 pub fn Room.new(people: [(Person, Tile)]) -> Room {
   bodies = Map.of(people, ((person, tile)) => (person, Body { tile }))
@@ -146,6 +148,15 @@ pub fn Room.finish_job(edit self, person: Person) -> Chore? {
     @has_logged(old self, ending_of(chore, person, fixture))
   }
 
+  // Each wash of yours counts once, and is needless exactly if the thing was clean just before.
+  claim if person is :you and (old self).just_washed_by_you() is some(thing) {
+    @your_washes.total == old @your_washes.total + 1
+      and @your_washes.needless
+        == old @your_washes.needless + if (old self).is_dirty(thing) { 0 } else { 1 }
+  } else {
+    @your_washes == old @your_washes
+  }
+
   job = try @bodies[person].job
   if @now() < job.end { return none }
 
@@ -153,8 +164,11 @@ pub fn Room.finish_job(edit self, person: Person) -> Chore? {
   match job.chore {
     :handle | :dry_hands => {}
     :cook => if person is :you { @touch(what_meets_the_food(fixture), :plate) }
-    :wash_hands => @wash(person, :hands(person))
-    :scrub => @wash(person, :fixture(fixture))
+    :wash_hands | :scrub => {
+      had_sesame =
+        @traces.wash(if job.chore is :scrub { :fixture(fixture) } else { :hands(person) })
+      if person is :you { @your_washes.add(had_sesame) }
+    }
   }
 
   @bodies[person].job = none
@@ -180,11 +194,6 @@ fn Room.touch(edit self, a: Thing, b: Thing) {
   proved require are_together(@bodies, a, b)
 
   @traces.touch(a, b)
-}
-
-fn Room.wash(edit self, person: Person, thing: Thing) {
-  had_sesame = @traces.wash(thing)
-  if person is :you { @your_washes.add(had_sesame) }
 }
 
 pub spec fn Room.is_dirty(self, thing: Thing) -> Bool { carries(@traces.log, thing) }
@@ -223,6 +232,15 @@ spec fn Room.finished_chore(self, person: Person) -> Chore? {
   body = try @bodies.get(person)
   job = try body.job
   if job.end <= @traces.now { job.chore } else { none }
+}
+
+// The thing that you've spent the whole time washing, if there is one.
+spec fn Room.just_washed_by_you(self) -> Thing? {
+  match try @finished_chore(:you) {
+    :wash_hands => :hands(:you)
+    :scrub => :fixture(try @bodies[:you].tile.fixture())
+    else => none
+  }
 }
 
 // Whether someone has spent the whole time that it takes to wash this thing. No chore washes a

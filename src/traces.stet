@@ -133,6 +133,7 @@ pub fn Traces.touch(edit self, a: Thing, b: Thing) {
 pub fn Traces.wash(edit self, thing: Thing) -> Bool {
   require thing != sesame
   claim @log == old @log + [Event { time: @now, action: :wash(thing) }]
+  claim result == carries(old @log, thing)
 
   had_sesame = @trails.swap_remove(thing) is not none
   @log.push(Event { time: @now, action: :wash(thing) })

@@ -33,6 +33,21 @@ Each order has 90 seconds of its own. Three stars take 19 seconds for the salad,
 for the salmon and 38 for the noodles. A rejection remakes only the order in hand, but if any guest
 leaves, the night is lost.
 
+## Needless washes
+On a result page, every dish that you served has a count beside its time and stars. "Needless
+washes: 1 of 3" means that you washed three times for that dish, and that once there was no sesame
+on the thing just before you finished. If you didn't wash at all, it says "No washing".
+
+A wash is washing your hands, or scrubbing a station or a towel. Drying your hands isn't one, and
+nor is a remade order's plate, or anything that Gus or a cook washes. A dish has all your washes
+since the kitchen started, or since the dish before it was served, through every take.
+
+On Saturday the counts wait until the night is won or lost, since they could give away what's still
+dirty. Between orders, you're only told of "No washing".
+
+It's only advice. It costs no stars and no time, plays no part in the records, and isn't saved. A
+run with `--seed` gets it too.
+
 ## Choosing a night
 All six nights are open from the start, by the keys 1 to 6. Looking at a briefing uses up no try,
 and keeps the week's stars, which are Monday's to Friday's. Enter leads from Friday to Saturday, and
@@ -88,7 +103,14 @@ The game keeps a log of every touch and wash, and the proofs work outward from i
 - Every thing, the plate included, counts as glowing for a fixed time from the touch that dirtied
   it, unless it's washed sooner. Otherwise it has no glow, or has suds after a wash, needed or not.
 - The cooking page tells of traces only through that list of glows. If two kitchens have the same
-  list and differ only in their logs, they're drawn alike, cell for cell.
+  list and differ only in their logs and in how many washes were needless, they're drawn alike, cell
+  for cell.
+
+**Needless washes** (src/room.stet, src/kitchen.stet)
+- The room's count goes up by one when you finish washing your hands or scrubbing, and for nothing
+  else. That wash is needless exactly if the thing had no sesame on it just before.
+- The dishes' counts add up to the room's. Each later dish starts from none, and an earlier one's
+  count never changes. That the result page shows those counts is only tested.
 
 **Records** (src/records.stet, src/record_book.stet, src/app.stet)
 - A score replaces a night's record exactly when it's better, and leaves the other nights' alone.
@@ -121,6 +143,8 @@ gives them. They don't say that the clock runs, and they don't rule out a panic.
   same moment, and that a file that isn't understood is left as it is.
 - Saturday's sequence of dishes and its totals, choosing a night, and that a seed's weeknights are
   what they were before there was a Saturday.
+- That each served dish's count of washes is on the result page, and that counting changes no
+  touch, time, star or record. The onlooker also keeps a count of its own, which has to agree.
 - That the game is fair. A bot that remembers everything serves every dish in time, a careless one
   is often caught, and one that scrubs everything never gets three stars.
 - The clock, the cooks' routines, the stars, keys that are pressed early, the pause, a terminal

@@ -143,6 +143,7 @@ pub fn Room.start_job(edit self, person: Person, chore: Chore) {
 // Finishes this person's job if its time is up, and returns what it was.
 pub fn Room.finish_job(edit self, person: Person) -> Chore? {
   claim result == (old self).finished_chore(person)
+  claim if (old self).is_dirty(:plate) { @is_dirty(:plate) }
   claim if result is none { @has_logged(old self, []) }
   claim if result is some(chore) and @bodies[person].tile.fixture() is some(fixture) {
     @has_logged(old self, ending_of(chore, person, fixture))

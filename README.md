@@ -81,11 +81,11 @@ The game keeps a log of every touch and wash, and the proofs work outward from i
 - Nothing that anyone does puts sesame on a thing, unless a dirty thing is on the same tile, or one
   is a fixture and the other is right in front of it.
 - Nothing that anyone does takes a trace away, except finishing the washing of that very thing. The
-  plate is washed apart from that, when the order is remade.
+  one exception is the plate, which is washed when an order is remade.
 
 **The jar** (src/cooks.stet)
-- Wherever you stand, a cook who wants the jar and isn't busy tries a step or starts a chore, unless
-  another cook is at the jar.
+- Wherever you stand, a cook who wants the jar doesn't wait for you. Unless they're busy or another
+  cook is at the jar, they try a step or start a chore. That it's the right one is only tested.
 
 **The end of a try** (src/kitchen.stet, src/app.stet)
 - A spoiled plate stays spoiled until the dish is started again from its first step. Only a spoiled
@@ -96,29 +96,32 @@ The game keeps a log of every touch and wash, and the proofs work outward from i
 - Saturday moves on from an order only if it's clean and fully cooked. Until then its clock isn't
   reset, and afterward its time and stars don't change. The next one begins at its first step and
   first take, with its own clock, and with the traces, the people and your wet hands as they were.
-- The game quits only when asked to, and only from a pause or between tries. Ctrl-C is apart from
-  that, and works anywhere.
+- Asking to quit can end the game only from a pause or between tries. That nothing else in play ends
+  it, apart from Ctrl-C, is only tested.
 
 **What you can see** (src/glow.stet, src/cooking_page.stet)
 - Every thing, the plate included, counts as glowing for a fixed time from the touch that dirtied
-  it, unless it's washed sooner. Otherwise it has no glow, or has suds after a wash, needed or not.
-- The cooking page tells of traces only through that list of glows. If two kitchens have the same
-  list and differ only in their logs and in how many washes were needless, they're drawn alike, cell
-  for cell.
+  it, unless it's washed sooner. The only other glow is the suds after a wash, needed or not.
+- The cooking page doesn't show a faded trace. Two kitchens with the same glows are drawn exactly
+  alike, if all that differs is their logs and how many washes were needless.
 
 **Needless washes** (src/room.stet, src/kitchen.stet)
-- The room's count goes up by one when you finish washing your hands or scrubbing, and for nothing
+- The night's count goes up by one when you finish washing your hands or scrubbing, and for nothing
   else. That wash is needless exactly if the thing had no sesame on it just before.
-- The dishes' counts add up to the room's. Each later dish starts from none, and an earlier one's
-  count never changes. That the result page shows those counts is only tested.
+- The counts of the dishes served and the one in hand add up to the night's. On Saturday, each later
+  dish starts from none, and an earlier one's count never changes. That the result page shows those
+  counts is only tested.
 
 **Records** (src/records.stet, src/record_book.stet, src/app.stet)
 - A score replaces a night's record exactly when it's better, and leaves the other nights' alone.
   That's about the records once they've been read. Reading and saving them is only tested.
-- No key puts a score up for a record, and the end of an order does so only if it was served and was
-  the night's last. That the score is the one on the page is only tested.
+- No key sets a record by itself, and the end of an order can set one only if it was served and was
+  the night's last. That a better night does set one, with the score on its page, is only tested.
 - Looking up the records writes nothing, and nor does a score in a run that may only read them. That
   `--seed` makes such a run is only tested.
+
+The proofs about traces, clocks and washes are about one kitchen. It's only tested that a try starts
+in a clean one with no washes counted, and keeps that kitchen through every pause, remake and order.
 
 The proofs take the floor plan, the recipes, the times and what counts as "in front of" as the code
 gives them. They don't say that the clock runs, and they don't rule out a panic.

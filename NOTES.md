@@ -1,10 +1,7 @@
 # Notes
 
 ## Open questions
-- Should Saturday's brief message about a served dish count its needless washes too? It doesn't,
-  since that would break rule 6: use a towel and wash your hands, and "0 of 1" tells you that the
-  towel is dirty, with orders still to cook. So the count waits for the night's result page. If you
-  want it at once, rule 6 needs an exception.
+None.
 
 ## Rules that must always hold
 Those about a plate or a dish hold for each of Saturday's orders.
@@ -37,6 +34,10 @@ Those about a plate or a dish hold for each of Saturday's orders.
   the oven, your hands do. A job can't be abandoned once it has begun.
 - Up to three keys can wait their turn. Those that are still waiting when a job begins are dropped,
   and so is any that's pressed before the job's last 0.3 seconds.
+- A tap can't be told from a held key, so a key that's the same as the last one still waiting is
+  dropped.
+- A station that Gus finishes scrubbing just before its tool meets the food is clean, so he can save
+  a plate at the last moment. The help page doesn't mention it.
 - Two people who step onto one tile brush hands, and stumble for 0.3 seconds. That goes for two
   cooks as well.
 - At any fixture but the jar, cooks neither run into you nor start to use it while you're there.
@@ -75,7 +76,8 @@ Those about a plate or a dish hold for each of Saturday's orders.
 - Each later order comes the moment that the last is served, on a fresh plate, which shows no suds.
   Nothing else changes, and keys that are waiting still count.
 - A served dish's time and stars are shown for 4 seconds, on a row that no other message uses. That
-  row adds "No washing" if there was none. Any other count of washes waits for the result page.
+  row adds "No washing" if there was none. Any other count of washes would break rule 6, so it
+  waits for the result page.
 - Each order has its own clock and its own takes, and 90 seconds of patience. Par is 19 seconds for
   the salad, 24 for the soup, 30 for the salmon and 38 for the noodles.
 - A rejection's list may reach back through earlier orders, so its times count from the start of

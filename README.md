@@ -21,6 +21,9 @@ busier than the last, and then a long Saturday. Quick service earns stars, and s
 | 1 to 6 | On a briefing or a result page, go to that night |
 | Q | Quit. In the middle of a night, press it twice |
 
+A few keys can wait their turn while you're busy. A tap can't be told from a held key, so a key
+that's the same as the last one still waiting is dropped.
+
 People who share a tile are drawn on one row, so a crowd can hide a fixture for a moment. The
 "Just now" list then tells of its glow.
 

@@ -1,4 +1,6 @@
 // These tests type into the whole game, with no terminal.
+import file_details
+import io
 import random
 import system { FakeDisk }
 import ./bots { Bot, go_and_use }
@@ -649,6 +651,21 @@ test "the game plays on if the folder for records can't be made" {
   expect game.record_line() == "Records aren't being kept."
   game.press("\r")
   expect game.shows("Tuesday") and game.record_line() == "Records aren't being kept."
+}
+
+test "the first briefing warns of a file, or a link to nothing, in the folder's place" {
+  if each(true, false) {
+    Fs.write_file("state", "a file")
+  } else {
+    file_details.make_symlink("nothing", "state")
+  }
+
+  var game = Game.with_records()
+  expect game.record_line() == "Records aren't being kept."
+
+  io.remove("state")
+  game.press("2")
+  expect game.record_line() == "No record yet." and not io.exists("state")
 }
 
 test "the longest line about records fits the screen" {

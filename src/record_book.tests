@@ -1,3 +1,4 @@
+import file_details
 import sim
 import system { FakeDisk }
 import tasks
@@ -82,6 +83,54 @@ test "records aren't kept if their folder can't be made" {
   if each(true, false) { Fs.write_file("state", "a file") } else { Fs.denied = ["state"] }
   var book = open_book()
   expect not book.serve(:monday, 14) and not book.is_working()
+}
+
+// What may be found under a name.
+type Occupant =
+  | nothing
+  | good_records
+  | empty_file
+  | pipe
+  | folder
+  | link_to_folder
+  | link_to_records
+  | link_to_nothing
+  | link_to_itself
+
+fn Occupant.put_at(self, path: Path) {
+  match self {
+    :nothing => {}
+    :good_records => io.save(path, Records.new().encode())
+    :empty_file => io.save(path, "")
+    :pipe => file_details.make_pipe(path, 0o644)
+    :folder => io.make_folders(path)
+    :link_to_folder | :link_to_records | :link_to_nothing => {
+      target: Path = "{path}.real"
+      if self is :link_to_folder { Occupant.folder.put_at(target) }
+      if self is :link_to_records { Occupant.good_records.put_at(target) }
+      file_details.make_symlink(target, path)
+    }
+    :link_to_itself => file_details.make_symlink(path, path)
+  }
+}
+
+test "on a sound disk, the first look tells whether a save will work, and writes nothing" {
+  (above, path): (Path, Path) =
+    each(("/", "/state"), ("/state", "/state/game"), ("/state/game", "/state/game/records.json"))
+  occupant = each(Occupant.all)
+  io.make_folders(above)
+  occupant.put_at(path)
+
+  changes = Fs.changes_tried
+  var book = RecordBook.new("/state/game")
+  book.refresh()
+  was_working = book.is_working()
+  expect Fs.changes_tried == changes
+
+  // A link to nothing above the game's folder looks like a folder that hasn't been made yet. Only a
+  // look outside the game's folder could tell them apart.
+  is_out_of_sight = path.display() == "/state" and occupant is :link_to_nothing
+  expect book.serve(:monday, 14) == (was_working and not is_out_of_sight)
 }
 
 test "a power cut during a save loses no record" {

@@ -101,6 +101,8 @@ Those about a plate or a dish hold for each of Saturday's orders.
   set none.
 - The records are read again whenever a briefing or a result page opens, so a result is only new if
   it also beats what another open game has saved.
+- The first briefing already warns of a file, or a link to nothing, in the place of the records'
+  folder, and of a file above it.
 - If the records can't be read, understood or saved, what's there is left untouched, and those pages
   say that records aren't being kept. They say so until the records can be read again or, after a
   failed save, until one is saved.

@@ -65,6 +65,10 @@ Each record is saved as it's set, in `$XDG_STATE_HOME/one-clean-plate/records.js
 `~/.local/state/one-clean-plate/records.json`. If that can't be read, understood or saved, the game
 leaves it alone, says that records aren't being kept, and plays on. To start afresh, remove it.
 
+The first briefing warns you of what a look can find, such as a plain file or a link to nothing in
+the folder's place. Looking writes nothing, so a failure that only shows on saving, such as a full
+disk or a link to nothing above the folder, may come later.
+
 ## What's proved
 The game keeps a log of every touch and wash, and the proofs work outward from it.
 

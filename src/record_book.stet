@@ -60,6 +60,10 @@ pub fn RecordBook.submit(edit self, night: Night, score: Score) -> Bool {
 fn file_in(folder: Path) -> Path { "{folder}/records.json" }
 
 fn load(folder: Path) -> Records {
+  // `stat` alone would take a link to nothing, or a file above the folder, for a free name.
+  if io.stat_no_follow(folder) is none { return Records.new() }
+  if io.stat(folder)?.kind != :folder { fail io.error(folder, :not_folder) }
+
   path = file_in(folder)
   details = io.stat(path) else return Records.new()
   if details.kind is not :file { fail io.error(path, :not_file) }  // A pipe would hang the game.

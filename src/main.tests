@@ -96,6 +96,7 @@ test "with no home folder, the game plays on and keeps no records" {
   Random.below.answer_next(1)
   serve_monday()
   expect Stdout.out.contains("Records aren't being kept") and Fs.files.is_empty()
+  expect Stdout.out.contains("There's no home folder and no XDG_STATE_HOME.")
 }
 
 test "--seed sets no records" {

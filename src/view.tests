@@ -668,6 +668,13 @@ test "the first briefing warns of a file, or a link to nothing, in the folder's 
   expect game.record_line() == "No record yet." and not io.exists("state")
 }
 
+test "the warning about empty records gives their path, and says that they aren't understood" {
+  Fs.write_file("state/records.json", "")
+  var game = Game.with_records()
+  expect game.shows("Records aren't being kept.")
+  expect game.shows("state/records.json: not understood.")
+}
+
 test "the longest line about records fits the screen" {
   var book = RecordBook.new("state")
   expect book.submit(:saturday, Score { stars: 20, seconds: 230 })

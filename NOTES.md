@@ -101,8 +101,11 @@ Those about a plate or a dish hold for each of Saturday's orders.
   set none.
 - The records are read again whenever a briefing or a result page opens, so a result is only new if
   it also beats what another open game has saved.
-- The first briefing already warns of a file, or a link to nothing, in the place of the records'
-  folder, and of a file above it.
+- A file above the records' folder is reported as "not a folder" too, with the folder's path, since
+  the game doesn't look outside that folder. A folder or a pipe in the place of records.json, or a
+  link there that leads out of the folder, "can't be read". "Can't be saved" always gives the path
+  of records.json, even if it was the folder that couldn't be made.
+- A warning takes one more row, so the record and a briefing's text move up by one.
 - If the records can't be read, understood or saved, what's there is left untouched, and those pages
   say that records aren't being kept. They say so until the records can be read again or, after a
   failed save, until one is saved.

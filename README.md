@@ -62,8 +62,12 @@ fewest total seconds. A night's briefing and result page show it. A tie, a lost 
 `--seed` set none.
 
 Each record is saved as it's set, in `$XDG_STATE_HOME/one-clean-plate/records.json`, or else
-`~/.local/state/one-clean-plate/records.json`. If that can't be read, understood or saved, the game
-leaves it alone, says that records aren't being kept, and plays on. To start afresh, remove it.
+`~/.local/state/one-clean-plate/records.json`. To start afresh, remove it.
+
+If something is wrong there, the game leaves it alone, says that records aren't being kept, and
+plays on. The page gives the path at fault, shortened from the left if it's long, and says which it
+is: not understood, can't be read, can't be saved, or not a folder. If there's no home folder and no
+`XDG_STATE_HOME`, it says that instead.
 
 The first briefing warns you of what a look can find, such as a plain file or a link to nothing in
 the folder's place. Looking writes nothing, so a failure that only shows on saving, such as a full

@@ -61,12 +61,13 @@ pub fn hides_faded_traces(frame: Frame, one: Kitchen, other: Kitchen) -> ProofOn
   proof_only(identical(first, second))
 }
 
-// Shows the kitchen and the ticket before anyone moves, so that the player can plan a route.
-pub fn draw_briefing(edit frame: Frame, kitchen: Kitchen) {
+// Shows the kitchen and the ticket before anyone moves, so that the player can plan a route. Its
+// two lines of text go just above `record_row`.
+pub fn draw_briefing(edit frame: Frame, kitchen: Kitchen, record_row: Int) {
   layout.put_scene(edit frame, Scene { time: 0, bodies: kitchen.room.bodies, glows: Map() })
   draw_ticket(edit frame, Ticket.of(kitchen))
-  frame.put(1, layout.message_row, words.briefing(kitchen.night), styles.heading)
-  frame.put(1, layout.message_row + 1, terms(kitchen), styles.plain)
+  frame.put(1, record_row - 2, words.briefing(kitchen.night), styles.heading)
+  frame.put(1, record_row - 1, terms(kitchen), styles.plain)
   layout.put_keys(edit frame, [("Enter", "start"), layout.night_keys, ("Q", "quit")])
 }
 

@@ -8,13 +8,21 @@ import ./records { Records }
 // The screen waits for a save, so it mustn't wait long for a game that's stuck in its own.
 const time_to_wait_for_turn = 2s
 
+// Why records aren't being kept, with the path that's at fault.
+pub type Trouble =
+  | no_home
+  | not_folder(Path)
+  | cannot_read(Path)
+  | not_understood(Path)
+  | cannot_save(Path)
+
 // `records` are the ones that were last seen on disk. They're only shown, and never written back.
 pub type RecordBook {
   pub readonly records: Records = Records.new(),
   pub readonly is_read_only: Bool,
   folder: Path?,
-  last_read_failed: Bool = false,
-  last_save_failed: Bool = false,
+  read_trouble: Trouble? = none,
+  save_trouble: Trouble? = none,
 }
 
 // `folder` is none if there's nowhere to keep records.
@@ -22,20 +30,22 @@ pub fn RecordBook.new(folder: Path?, is_read_only: Bool = false) -> RecordBook {
   RecordBook { folder, is_read_only }
 }
 
-pub fn RecordBook.is_working(self) -> Bool {
-  @folder is not none and not @last_read_failed and not @last_save_failed
+pub fn RecordBook.trouble(self) -> Trouble? {
+  if @folder is none { :no_home } else { @read_trouble else @save_trouble }
 }
+
+pub fn RecordBook.is_working(self) -> Bool { @trouble() is none }
 
 pub fn RecordBook.refresh(edit self) {
   claim never uses files except [files.read]
 
   folder = @folder else return
-  @records = load(folder) catch _ {
-    @last_read_failed = true
+  @records = load(folder) catch trouble {
+    @read_trouble = trouble
     return
   }
 
-  @last_read_failed = false
+  @read_trouble = none
 }
 
 // Returns whether this score has been saved as a new record.
@@ -44,41 +54,68 @@ pub fn RecordBook.submit(edit self, night: Night, score: Score) -> Bool {
   claim never uses files except [files.read, save_if_better]
 
   @refresh()
-  if @is_read_only or @last_read_failed or not @records.is_beaten_by(night, score) { return false }
+  if @is_read_only or @read_trouble is not none or not @records.is_beaten_by(night, score) {
+    return false
+  }
 
   folder = @folder else return false
-  (records, is_new) = save_if_better(folder, night, score) catch _ {
-    @last_save_failed = true
+  (records, is_new) = save_if_better(folder, night, score) catch trouble {
+    @save_trouble = trouble
     return false
   }
 
   @records = records
-  @last_save_failed = false
+  @save_trouble = none
   is_new
 }
 
 fn file_in(folder: Path) -> Path { "{folder}/records.json" }
 
-fn load(folder: Path) -> Records {
-  // `stat` alone would take a link to nothing, or a file above the folder, for a free name.
-  if io.stat_no_follow(folder) is none { return Records.new() }
-  if io.stat(folder)?.kind != :folder { fail io.error(folder, :not_folder) }
+fn load(folder: Path) -> Records fails Trouble {
+  is_there = has_folder(folder) catch e {
+    if e.reason is :not_folder { fail Trouble.not_folder(folder) }
+    fail Trouble.cannot_read(folder)
+  }
 
-  path = file_in(folder)
-  details = io.stat(path) else return Records.new()
-  if details.kind is not :file { fail io.error(path, :not_file) }  // A pipe would hang the game.
-  Records.decode(io.read(path))
+  if not is_there { return Records.new() }
+  file = file_in(folder)
+  contents = read_if_there(file) catch _ { fail Trouble.cannot_read(file) }
+  understand(file, contents)
+}
+
+// Returns false if the name is free, and fails if something else is in the way.
+fn has_folder(folder: Path) -> Bool {
+  // `stat` alone would take a link to nothing, or a file above the folder, for a free name.
+  if io.stat_no_follow(folder) is none { return false }
+  if io.stat(folder)?.kind != :folder { fail io.error(folder, :not_folder) }
+  true
+}
+
+fn read_if_there(file: Path) -> List<u8>? {
+  details = try io.stat(file)
+  if details.kind is not :file { fail io.error(file, :not_file) }  // A pipe would hang the game.
+  io.read(file)
+}
+
+fn understand(file: Path, contents: [u8]?) -> Records {
+  saved = contents else return Records.new()
+  Records.decode(saved) catch _ { fail Trouble.not_understood(file) }
 }
 
 // Another game may have saved since the last read, so this compares again while the others wait.
-fn save_if_better(folder: Path, night: Night, score: Score) -> (Records, Bool) {
+fn save_if_better(folder: Path, night: Night, score: Score) -> (Records, Bool) fails Trouble {
+  file = file_in(folder)
   var records = Records.new(), is_new = false
-  io.make_folders(folder)
-  io.update(file_in(folder), wait: time_to_wait_for_turn, contents => {
-    records = if contents is some(saved) { Records.decode(saved) } else { Records.new() }
-    is_new = records.offer(night, score)
-    records.encode()
-  })
+  {
+    io.make_folders(folder)
+    io.update(file, wait: time_to_wait_for_turn, contents => {
+      records = understand(file, contents)
+      is_new = records.offer(night, score)
+      records.encode()
+    })
+  } catch io.Error(_) {
+    fail Trouble.cannot_save(file)
+  }
 
   (records, is_new)
 }

@@ -1,6 +1,7 @@
 // Whatever is wrong with the records, the whole page has to say what, and where.
 import file_details
 import io
+import system
 import system { FakeDisk }
 import extra/term_ui as ui
 import ./app { App }
@@ -82,15 +83,16 @@ test "every warning gives the end of the path at fault and the reason, and cover
 
   (name, fault) =
     (each("short", "x".repeat(150), "厨".repeat(60), "a\tb\n".repeat(30)), each(Fault.all))
-  var app = at_briefing(night, "./{name}/game")
-  fault.strike("./{name}/game")
+  folder = system.any_path("/{name}/game")
+  var app = at_briefing(night, folder)
+  fault.strike(folder)
   for i, page in tour(edit app) {
     expect page.any(line => line.contains("Records aren't being kept."))
     expect page.any(line => line.ends_with("{fault.culprit}: {fault.reason}."))
     expect page.any(line => line.starts_with("Record: "))
     expect page.any(line => line.contains("…")) == (name != "short")
     for line in usual_pages[i] {
-      expect page.has(line) or line.lower_ascii().contains("record: ")
+      expect page.has(line) or line.is_empty() or line.lower_ascii().contains("record: ")
     }
   }
 }

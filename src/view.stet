@@ -68,7 +68,7 @@ fn draw_page(app: App) -> Frame {
   match app.page {
     :welcome => help_page.draw(edit frame, enter_does: "start")
     :paused(_) => help_page.draw(edit frame, enter_does: "carry on")
-    :briefing => cooking_page.draw_briefing(edit frame, app.kitchen)
+    :briefing => cooking_page.draw_briefing(edit frame, app.kitchen, record_line.top_row(app.book))
     :cooking => cooking_page.draw(edit frame, app.kitchen)
     :replay(replay) => replay_page.draw(edit frame, replay, app.kitchen.room)
     :served => result_page.draw_served(edit frame, app.kitchen, app.best_stars)

@@ -560,7 +560,14 @@ fn Game.with_records(is_read_only: Bool = false) -> Game {
   game
 }
 
-fn Game.record_line(edit self) -> Text { @screen().lines()[layout.score_row].trim() }
+// All that the page says of the records, with " / " between its rows.
+fn Game.record_line(edit self) -> Text {
+  top_row = record_line.top_row(@app.book)
+  @screen().lines()[top_row..=layout.score_row].map(line => line.trim()).join(" / ")
+}
+
+const not_understood = "Records aren't being kept. / state/records.json: not understood."
+const not_a_folder = "Records aren't being kept. / state: not a folder."
 
 // Starts from the briefing for the first try at Monday.
 fn Game.serve_monday_in(edit self, seconds: Int) {
@@ -637,9 +644,9 @@ test "the game plays on over records that it can't understand, and leaves them a
   noise = List.filled_by(64, _ => u8(rng.below(256)))
   Fs.write_file("state/records.json", noise)
   var game = Game.with_records()
-  expect game.record_line() == "Records aren't being kept."
+  expect game.record_line() == not_understood
   game.serve_monday_in(14)
-  expect game.record_line() == "Records aren't being kept."
+  expect game.record_line() == not_understood
   game.press("\r")
   expect game.shows("Tuesday") and Fs.files["state/records.json"] == noise
 }
@@ -648,9 +655,9 @@ test "the game plays on if the folder for records can't be made" {
   var game = Game.with_records()
   Fs.write_file("state", "a file")
   game.serve_monday_in(14)
-  expect game.record_line() == "Records aren't being kept."
+  expect game.record_line() == not_a_folder
   game.press("\r")
-  expect game.shows("Tuesday") and game.record_line() == "Records aren't being kept."
+  expect game.shows("Tuesday") and game.record_line() == not_a_folder
 }
 
 test "the first briefing warns of a file, or a link to nothing, in the folder's place" {
@@ -661,7 +668,7 @@ test "the first briefing warns of a file, or a link to nothing, in the folder's 
   }
 
   var game = Game.with_records()
-  expect game.record_line() == "Records aren't being kept."
+  expect game.record_line() == not_a_folder
 
   io.remove("state")
   game.press("2")
@@ -682,7 +689,7 @@ test "the longest line about records fits the screen" {
   Fs.write_file("state/records.json", "")
   game.press("6")
   expect game.record_line()
-    == "Record: 20 stars in 230s.  --seed sets no records.  Records aren't being kept."
+    == "Record: 20 stars in 230s.  --seed sets no records.  {not_understood}"
 }
 
 // Begins with seed 7's first try at a night under way.

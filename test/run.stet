@@ -40,6 +40,7 @@ fn main() {
   terminal.add("\r".bytes)
   wait_for(terminal, edit screen, "Garden salad")
   wait_for(terminal, edit screen, "Records aren't being kept")
+  wait_for(terminal, edit screen, "./one-clean-plate/records.json: can't be read.")
   terminal.add("\r ".bytes)
   wait_for(terminal, edit screen, "Spotless so far")
   wait_for(terminal, edit screen, "∴ Ana's hands")

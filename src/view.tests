@@ -682,6 +682,32 @@ test "the warning about empty records gives their path, and says that they aren'
   expect game.shows("state/records.json: not understood.")
 }
 
+fn monday_in(seconds: Int) -> Text {
+  `{"best":[["monday",{"stars":3,"seconds":` + "{seconds}" + "}]]}"
+}
+
+// Serves Monday in 12 seconds, after its record of 59 has been damaged.
+fn Game.with_unsaved_monday() -> Game {
+  Fs.write_file("state/records.json", monday_in(59))
+  var game = Game.with_records()
+  Fs.write_file("state/records.json", `{`)
+  game.serve_monday_in(12)
+  game
+}
+
+test "a best time that can't be saved is held, and saved once the records are back" {
+  var game = Game.with_unsaved_monday()
+  result_line = game.record_line()
+  expect Fs.files["state/records.json"] == `{`.bytes
+
+  Fs.write_file("state/records.json", monday_in(59))
+  game.press("r")
+  expect game.record_line() == "Record: 12s."
+  expect result_line == "Record: 59s.  Not saved yet: 12s.  {not_understood}"
+  var later = Game.with_records()
+  expect later.record_line() == "Record: 12s."
+}
+
 test "the longest line about records fits the screen" {
   var book = RecordBook.new("state")
   expect book.submit(:saturday, Score { stars: 20, seconds: 230 })

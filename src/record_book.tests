@@ -172,3 +172,99 @@ test "no record is lost among games that save at once, whatever fails or is kill
     }
   }
 }
+
+// With only a few nights and scores, random steps often meet and tie.
+type Few = Size where it <= 3
+data Attempt { is_saturday: Bool, stars: Few, seconds: Few }
+
+fn Attempt.night(self) -> Night {
+  if @is_saturday { :saturday } else { :monday }
+}
+
+fn Attempt.score(self) -> Score { Score { stars: @stars, seconds: @seconds } }
+
+// Lower is better.
+fn rank(night: Night, score: Score) -> (Int, Int) {
+  (if night is :saturday { -score.stars } else { 0 }, score.seconds)
+}
+
+fn best_rank(attempts: [Attempt], night: Night) -> (Int, Int)? {
+  attempts.filter(one => one.night() == night).map(one => rank(night, one.score())).min()
+}
+
+fn rank_in(records: Records, night: Night) -> (Int, Int)? { rank(night, try records.get(night)) }
+
+type Mishap = damaged | denied | full_disk | failing_disk | file_as_folder
+
+// What's done while things are wrong, or while they aren't.
+type Step = serve(Attempt) | look
+
+fn Mishap.strike(self) {
+  match self {
+    :damaged => {
+      io.rename(file, "aside")
+      io.save(file, `{`)
+    }
+    :denied => Fs.denied = [file]
+    :full_disk => Fs.free_bytes = 0
+    :failing_disk => Fs.failing_syncs = 1_000_000
+    :file_as_folder => {
+      io.rename("state/game", "aside")
+      io.save("state/game", "")
+    }
+  }
+}
+
+fn Mishap.mend(self) {
+  match self {
+    :damaged => io.rename("aside", file)
+    :denied => Fs.denied = []
+    :full_disk => Fs.free_bytes = 1_000_000
+    :failing_disk => Fs.failing_syncs = 0
+    :file_as_folder => {
+      io.remove("state/game")
+      io.rename("aside", "state/game")
+    }
+  }
+}
+
+// Another game may serve a night first, and then something may be wrong until the steps are done.
+data Spell { rival: Attempt?, mishap: Mishap?, steps: List<Step> }
+
+test "whatever went wrong meanwhile, the best that was played ends up saved" (spells: List<Spell>) {
+  var book = open_book(), played = List<Attempt>()
+  expect book.serve(:friday, 40)
+  for spell in spells {
+    if spell.rival is some(attempt) {
+      var rival = open_book()
+      _ = rival.submit(attempt.night(), attempt.score())
+      played.push(attempt)
+    }
+
+    if spell.mishap is some(mishap) { mishap.strike() }
+    before = copy Fs.files
+    for step in spell.steps {
+      match step {
+        :look => book.refresh()
+        :serve(attempt) => {
+          (night, score) = (attempt.night(), attempt.score())
+          is_best = best_rank(played + [attempt], night) != best_rank(played, night)
+          expect book.submit(night, score) == (is_best and spell.mishap is none)
+          played.push(attempt)
+        }
+      }
+    }
+
+    if spell.mishap is some(mishap) {
+      expect Fs.files == before
+      mishap.mend()
+    }
+  }
+
+  book.refresh()
+  saved = open_book()
+  expect book.is_working() and book.records == saved.records and saved.seconds(:friday) == 40
+  for night in [Night.monday, :saturday] {
+    expect rank_in(saved.records, night) == best_rank(played, night)
+  }
+}

@@ -23,6 +23,8 @@ Those about a plate or a dish hold for each of Saturday's orders.
 11. A seed keeps its tries, with the same touches, times and stars for the same keys. Adding a night
     or counting washes doesn't change them.
 12. A dish's count of washes, and of needless ones, is true to what really happened in the kitchen.
+13. The game never calls a result a record before it's saved.
+14. A held result is kept until the saved record is at least as good, or the game ends.
 
 ## Other rules that a player would notice
 - The kitchen runs in real time, and doesn't wait for your keys.
@@ -106,7 +108,10 @@ Those about a plate or a dish hold for each of Saturday's orders.
   link there that leads out of the folder, "can't be read". "Can't be saved" always gives the path
   of records.json, even if it was the folder that couldn't be made.
 - A warning takes one more row, so the record and a briefing's text move up by one.
-- If the records can't be read, understood or saved, what's there is left untouched, and those pages
-  say that records aren't being kept. They say so until the records can be read again or, after a
-  failed save, until one is saved.
-- A result that couldn't be saved isn't called a record, and isn't saved later.
+- A result is held if it beats the records that were last read, or if none have been. That goes for
+  a run with no home folder too.
+- A held result is judged before a new one, and when it's saved it's shown as "Record", not as "New
+  record". One that only ties with what's saved by then is dropped.
+- The warning is on every night's pages, though "Not saved yet" is only on its own night's. It goes
+  once the records can be read and nothing is held.
+- Only Q tries a last save. Ctrl-C and signals don't, and nothing is printed if it fails.

@@ -70,8 +70,14 @@ is: not understood, can't be read, can't be saved, or not a folder. If there's n
 `XDG_STATE_HOME`, it says that instead.
 
 The first briefing warns you of what a look can find, such as a plain file or a link to nothing in
-the folder's place. Looking writes nothing, so a failure that only shows on saving, such as a full
-disk or a link to nothing above the folder, may come later.
+the folder's place. With nothing held, looking writes nothing, so a failure that only shows on
+saving, such as a full disk or a link to nothing above the folder, may come later.
+
+A result that would be a record but can't be saved is held, and its night's pages say "Not saved
+yet: 12s." The game holds the best for each night, and tries again whenever a briefing or a result
+page opens, and once more when you quit with Q. A held result is saved if it beats what's saved by
+then, and is otherwise dropped. A run with `--seed` holds nothing. **What's still held when the game
+ends is lost,** so mend the records before you quit.
 
 ## What's proved
 The game keeps a log of every touch and wash, and the proofs work outward from it.

@@ -54,7 +54,10 @@ pub fn App.handle(edit self, input: Input) {
     // The key for quitting is among the keys for walking, so at first it only pauses.
     (:cooking, :pause | :quit) => @page = :paused(none)
     (:replay(replay), :pause | :quit) => @page = :paused(replay)
-    (_, :quit) => @has_quit = true
+    (_, :quit) => {
+      if not @book.held.is_empty() { @book.refresh() }
+      @has_quit = true
+    }
     (:welcome, :confirm) => @begin(:monday)
     (:briefing, :confirm) => {
       @tries.increment(@kitchen.night)

@@ -17,55 +17,65 @@ pub type Trouble =
   | cannot_save(Path)
 
 // `records` are the ones that were last seen on disk. They're only shown, and never written back.
+// `held` are the results that would be records, but couldn't be saved yet.
 pub type RecordBook {
   pub readonly records: Records = Records.new(),
+  pub readonly held: Records = Records.new(),
+  pub readonly trouble: Trouble?,
   pub readonly is_read_only: Bool,
   folder: Path?,
-  read_trouble: Trouble? = none,
-  save_trouble: Trouble? = none,
 }
+  claim if @is_read_only { @held.is_empty() }
 
 // `folder` is none if there's nowhere to keep records.
 pub fn RecordBook.new(folder: Path?, is_read_only: Bool = false) -> RecordBook {
-  RecordBook { folder, is_read_only }
+  RecordBook { folder, is_read_only, trouble: if folder is none { :no_home } else { none } }
 }
 
-pub fn RecordBook.trouble(self) -> Trouble? {
-  if @folder is none { :no_home } else { @read_trouble else @save_trouble }
-}
+pub fn RecordBook.is_working(self) -> Bool { @trouble is none }
 
-pub fn RecordBook.is_working(self) -> Bool { @trouble() is none }
-
+// Reads the records again, and tries to save what's held.
 pub fn RecordBook.refresh(edit self) {
-  claim never uses files except [files.read]
+  claim if (old @held).is_empty() { save_if_better never called }
+  claim never uses files except [files.read, save_if_better]
 
   folder = @folder else return
   @records = load(folder) catch trouble {
-    @read_trouble = trouble
+    @trouble = trouble
     return
   }
 
-  @read_trouble = none
+  @trouble = none
+  _ = @save_held()
 }
 
-// Returns whether this score has been saved as a new record.
+// Returns whether this score has been saved as a new record. If it would be one but can't be saved,
+// it's held.
 pub fn RecordBook.submit(edit self, night: Night, score: Score) -> Bool {
   claim if @is_read_only { save_if_better never called }
   claim never uses files except [files.read, save_if_better]
 
   @refresh()
-  if @is_read_only or @read_trouble is not none or not @records.is_beaten_by(night, score) {
-    return false
-  }
+  if @is_read_only or not @records.is_beaten_by(night, score) { return false }
+  _ = @held.offer(night, score)
 
+  // A refresh that worked has left nothing held, so this score is all that the save can set.
+  @is_working() and @save_held()
+}
+
+// Drops what no longer beats the records, and saves the rest. Returns whether that set a record.
+fn RecordBook.save_held(edit self) -> Bool {
   folder = @folder else return false
-  (records, is_new) = save_if_better(folder, night, score) catch trouble {
-    @save_trouble = trouble
+  @held.keep_better_than(@records)
+  if @held.is_empty() { return false }
+
+  (records, is_new) = save_if_better(folder, @held) catch trouble {
+    @trouble = trouble
     return false
   }
 
   @records = records
-  @save_trouble = none
+  @held = Records.new()
   is_new
 }
 
@@ -103,14 +113,14 @@ fn understand(file: Path, contents: [u8]?) -> Records {
 }
 
 // Another game may have saved since the last read, so this compares again while the others wait.
-fn save_if_better(folder: Path, night: Night, score: Score) -> (Records, Bool) fails Trouble {
+fn save_if_better(folder: Path, results: Records) -> (Records, Bool) fails Trouble {
   file = file_in(folder)
   var records = Records.new(), is_new = false
   {
     io.make_folders(folder)
     io.update(file, wait: time_to_wait_for_turn, contents => {
       records = understand(file, contents)
-      is_new = records.offer(night, score)
+      is_new = records.offer_all(results)
       records.encode()
     })
   } catch io.Error(_) {

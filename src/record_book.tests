@@ -67,7 +67,7 @@ test "bytes that aren't understood are left as they are" (noise: List<u8>) {
   expect book.is_working()
 }
 
-test "a save that fails changes nothing, and is remembered until one succeeds" {
+test "a save that fails changes nothing, and its result is held until one succeeds" {
   var book = book_with_monday()
   before = copy Fs.files
   if each(true, false) { Fs.free_bytes = 0 } else { Fs.failing_syncs = 100 }
@@ -76,7 +76,7 @@ test "a save that fails changes nothing, and is remembered until one succeeds" {
   expect not book.is_working() and book.seconds(:monday) == 14
 
   (Fs.free_bytes, Fs.failing_syncs) = (1_000_000, 0)
-  expect book.serve(:monday, 13) and book.is_working()
+  expect not book.serve(:monday, 13) and book.is_working() and book.seconds(:monday) == 12
 }
 
 test "records aren't kept if their folder can't be made" {

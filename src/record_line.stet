@@ -23,12 +23,28 @@ pub fn draw(edit frame: Frame, book: RecordBook, night: Night, is_new: Bool) {
     none => if book.is_working() { frame.append("No record yet.  ", styles.faint) }
   }
 
-  if book.is_read_only { frame.append("--seed sets no records.  ", styles.faint) }
-  if book.trouble() is some(trouble) {
-    frame.append(warning, styles.bad)
-    frame.put(1, layout.score_row, explain(trouble, layout.columns - 2), styles.bad)
+  if book.held.get(night) is some(score) {
+    frame.append("Not saved yet: {describe(night, score)}.  ", styles.heading)
   }
+
+  if book.is_read_only { frame.append("--seed sets no records.  ", styles.faint) }
+  if book.trouble is some(trouble) { warn(edit frame, trouble) }
 }
+
+// The warning ends the first line if there's room, which leaves the whole of the second to the
+// path.
+fn warn(edit frame: Frame, trouble: Trouble) {
+  if columns_left(frame) >= warning.char_count() {
+    frame.append(warning, styles.bad)
+    frame.put(1, layout.score_row, "", styles.bad)
+  } else {
+    frame.put(1, layout.score_row, "{warning}  ", styles.bad)
+  }
+
+  frame.append(explain(trouble, columns_left(frame)), styles.bad)
+}
+
+fn columns_left(frame: Frame) -> Int { layout.columns - 1 - frame.write_position().0 }
 
 fn explain(trouble: Trouble, columns: Int) -> Text {
   (path, reason) = match trouble {

@@ -89,7 +89,7 @@ test "every warning gives the end of the path at fault and the reason, and cover
   for i, page in tour(edit app) {
     expect page.any(line => line.contains("Records aren't being kept."))
     expect page.any(line => line.ends_with("{fault.culprit}: {fault.reason}."))
-    expect page.any(line => line.starts_with("Record: "))
+    expect page.any(line => line.starts_with("Record: ") and line.contains("Not saved yet: "))
     expect page.any(line => line.contains("…")) == (name != "short")
     for line in usual_pages[i] {
       expect page.has(line) or line.is_empty() or line.lower_ascii().contains("record: ")

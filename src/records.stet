@@ -10,6 +10,8 @@ pub fn Records.new() -> Records { Records { best: Map() } }
 
 pub fn Records.get(self, night: Night) -> Score? { @best.get(night) }
 
+pub fn Records.is_empty(self) -> Bool { @best.is_empty() }
+
 pub fn Records.is_beaten_by(self, night: Night, score: Score) -> Bool {
   record = @get(night) else return true
   if night is :saturday and score.stars != record.stars { return score.stars > record.stars }
@@ -38,6 +40,20 @@ pub fn Records.offer(edit self, night: Night, score: Score) -> Bool {
   if not @is_beaten_by(night, score) { return false }
   @best[night] = score
   true
+}
+
+// Offers each of the results, and returns whether any was a new record.
+pub fn Records.offer_all(edit self, results: Records) -> Bool {
+  var is_any_new = false
+  for night, score in results.best {
+    if @offer(night, score) { is_any_new = true }
+  }
+
+  is_any_new
+}
+
+pub fn Records.keep_better_than(edit self, other: Records) {
+  @best.retain((night, score) => other.is_beaten_by(night, score))
 }
 
 // Fails on anything that it doesn't know, which the next save would otherwise erase.

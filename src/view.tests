@@ -646,7 +646,7 @@ test "the game plays on over records that it can't understand, and leaves them a
   var game = Game.with_records()
   expect game.record_line() == not_understood
   game.serve_monday_in(14)
-  expect game.record_line() == not_understood
+  expect game.record_line() == "Not saved yet: 14s.  {not_understood}"
   game.press("\r")
   expect game.shows("Tuesday") and Fs.files["state/records.json"] == noise
 }
@@ -655,7 +655,7 @@ test "the game plays on if the folder for records can't be made" {
   var game = Game.with_records()
   Fs.write_file("state", "a file")
   game.serve_monday_in(14)
-  expect game.record_line() == not_a_folder
+  expect game.record_line() == "Not saved yet: 14s.  {not_a_folder}"
   game.press("\r")
   expect game.shows("Tuesday") and game.record_line() == not_a_folder
 }

@@ -173,6 +173,31 @@ test "no record is lost among games that save at once, whatever fails or is kill
   }
 }
 
+test "games that hold results lose no record as they all save them, whatever fails" {
+  _ = book_with_monday()
+  Fs.free_bytes = 0
+  books = rivals.map(((night, seconds)) => {
+    var book = open_book()
+    expect not book.serve(night, seconds)
+    book
+  })
+
+  Fs.free_bytes = 1_000_000
+  are_done = simulate(() => tasks.map(books, book => sim.with_crashes(() => {
+    var retrying = copy book
+    retrying.refresh()
+    retrying.held.is_empty()
+  })))
+
+  after = open_book()
+  expect after.is_working() and after.seconds(:monday) is some(11..=14)
+  for i, (night, seconds) in rivals {
+    if are_done[i] {
+      expect after.seconds(night) is some(record) and record <= seconds
+    }
+  }
+}
+
 // With only a few nights and scores, random steps often meet and tie.
 type Few = Size where it <= 3
 data Attempt { is_saturday: Bool, stars: Few, seconds: Few }

@@ -2,6 +2,7 @@
 import file_details
 import io
 import random
+import system
 import system { FakeDisk }
 import ./bots { Bot, go_and_use }
 import ./floor { Fixture, Kind, Tile, step_toward }
@@ -706,6 +707,115 @@ test "a best time that can't be saved is held, and saved once the records are ba
   expect result_line == "Record: 59s.  Not saved yet: 12s.  {not_understood}"
   var later = Game.with_records()
   expect later.record_line() == "Record: 12s."
+}
+
+// Has the attentive bot cook the order in hand, and dawdle at the door to serve it in `seconds`.
+fn Game.serve_in(edit self, seconds: Int) {
+  while @app.kitchen.next_step() is not none {
+    expect @app.page is :cooking
+    if @app.kitchen.room.is_free(:you) and Bot.attentive.choose(@app.kitchen) is some(command) {
+      @press(key_for(command))
+    }
+
+    @app.tick()
+  }
+
+  @hurry_to(:door)
+  while @app.kitchen.seconds_waited() < seconds { @app.tick() }
+  @serve()
+  expect @shows(" {seconds}s  ★")
+}
+
+test "each night's best is held, and Q tries once more to save them" {
+  Fs.write_file("state/records.json", "")
+  var game = Game.with_records()
+  for (digit, seconds) in [(1, 14), (1, 12), (1, 13), (2, 20)] {
+    game.press("{digit}\r")
+    game.serve_in(seconds)
+  }
+
+  game.press("3")
+  expect game.record_line() == not_understood
+  game.press("1")
+  expect game.record_line() == "Not saved yet: 12s.  {not_understood}"
+  expect Fs.files["state/records.json"].is_empty()
+
+  is_removed = each(true, false)
+  if is_removed { io.remove("state/records.json") }
+  game.press(each("q", "\rqq"))
+  expect game.session.has_quit()
+
+  var later = Game.with_records()
+  if is_removed {
+    expect later.record_line() == "Record: 12s."
+    later.press("2")
+    expect later.record_line() == "Record: 20s."
+  } else {
+    expect Fs.files["state/records.json"].is_empty()
+  }
+}
+
+test "a held result is dropped if what's saved by then is as good" {
+  var game = Game.with_unsaved_monday()
+  seconds = each(10, 12)
+  Fs.write_file("state/records.json", monday_in(seconds))
+  Fs.free_bytes = each(0, 1_000_000)
+  game.press("r")
+  expect game.record_line() == "Record: {seconds}s." and game.app.book.held.is_empty()
+}
+
+test "a held result is saved before a new one is judged" {
+  var game = Game.with_unsaved_monday()
+  game.press("r\r")
+  Fs.write_file("state/records.json", monday_in(59))
+  (seconds, line) = each((12, "Record: 12s."), (14, "Record: 12s."), (11, "New record: 11s!"))
+  game.serve_in(seconds)
+  expect game.record_line() == line
+}
+
+test "a held result is saved when a lost night's page opens" {
+  var game = Game.with_unsaved_monday()
+  game.press("r\r")
+  Fs.write_file("state/records.json", monday_in(59))
+  while game.app.page is :cooking { game.app.tick() }
+  expect game.app.page is :guest_left and game.record_line() == "Record: 12s."
+}
+
+test "a result that doesn't beat the records last read isn't held" {
+  Fs.write_file("state/records.json", monday_in(12))
+  var game = Game.with_records()
+  Fs.write_file("state/records.json", `{`)
+  game.serve_monday_in(each(12, 14))
+  expect game.record_line() == "Record: 12s.  {not_understood}"
+}
+
+test "a run with a seed gives the reason and the path, and holds nothing" {
+  Fs.write_file("state/records.json", "")
+  var game = Game.with_records(is_read_only: true)
+  game.serve_monday_in(12)
+  expect game.record_line() == "--seed sets no records.  {not_understood}"
+
+  io.remove("state/records.json")
+  changes = Fs.changes_tried
+  game.press("rq")
+  expect game.session.has_quit() and Fs.changes_tried == changes
+}
+
+test "Saturday's page has room for its rows, its record, a held result and a long path" {
+  var book = RecordBook.new(system.any_path("/{"x".repeat(133)}/one-clean-plate"))
+  expect book.submit(:saturday, Score { stars: 20, seconds: 230 })
+  var game = Game { app: App.new(10, book), session: ui.Session.new((80, 24)) }
+  game.press("\r6\r")
+  Fs.free_bytes = 0
+  for _ in 0..7 { game.serve() }
+  game.serve_in(240 - game.app.kitchen.served_earlier.sum(serving => serving.seconds))
+
+  expect game.read_rows().size == 8 and game.shows("Total")
+  expect game.screen().lines()[21..].map(line => line.trim()) == [
+    "Record: 20 stars in 230s.  Not saved yet: 21 stars in 240s.",
+    "Records aren't being kept.  …xxx/one-clean-plate/records.json: can't be saved.",
+    "Enter start a new week   R retry   1-6 choose a night   Q quit",
+  ]
 }
 
 test "the longest line about records fits the screen" {

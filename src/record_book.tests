@@ -145,6 +145,19 @@ test "a power cut during a save loses no record" {
   expect after.seconds(:monday) == 12 or (not is_new and after.seconds(:monday) == 14)
 }
 
+test "a save that fails at any sync isn't shown as a record until it would survive a power cut" {
+  var book = book_with_monday()
+  Fs.syncs_before_failure = each(0..6)
+  _ = book.serve(:monday, 12)
+  if each(true, false) { Fs.syncs_before_failure = none }
+  book.refresh()
+  expect book.seconds(:monday) == 12 or book.held.get(:monday)?.seconds == 12
+
+  Fs.syncs_before_failure = none
+  Disk.restart(each(0..10))
+  expect open_book().seconds(:monday) == 12 or book.seconds(:monday) == 14
+}
+
 const rivals: List<(Night, Size)> = [(:monday, 12), (:monday, 13), (:tuesday, 20), (:monday, 11)]
 
 test "games that save at the same moment all have their say" {

@@ -36,15 +36,24 @@ pub fn RecordBook.is_working(self) -> Bool { @trouble is none }
 
 // Reads the records again, and tries to save what's held.
 pub fn RecordBook.refresh(edit self) {
-  claim if (old @held).is_empty() { save_if_better never called }
-  claim never uses files except [files.read, save_if_better]
+  claim if (old @held).is_empty() { save_if_better never called and io.sync never called }
+  claim never uses files except [files.read, save_if_better, io.sync]
 
   folder = @folder else return
-  @records = load(folder) catch trouble {
+  records = load(folder) catch trouble {
     @trouble = trouble
     return
   }
 
+  // A save that failed at its very end can be read back, though a power cut would still undo it.
+  if not @held.is_empty() and records != @records {
+    io.sync(folder) catch _ {
+      @trouble = :cannot_save(file_in(folder))
+      return
+    }
+  }
+
+  @records = records
   @trouble = none
   _ = @save_held()
 }
@@ -52,8 +61,8 @@ pub fn RecordBook.refresh(edit self) {
 // Returns whether this score has been saved as a new record. If it would be one but can't be saved,
 // it's held.
 pub fn RecordBook.submit(edit self, night: Night, score: Score) -> Bool {
-  claim if @is_read_only { save_if_better never called }
-  claim never uses files except [files.read, save_if_better]
+  claim if @is_read_only { save_if_better never called and io.sync never called }
+  claim never uses files except [files.read, save_if_better, io.sync]
 
   @refresh()
   if @is_read_only or not @records.is_beaten_by(night, score) { return false }

@@ -158,6 +158,19 @@ test "a save that fails at any sync isn't shown as a record until it would survi
   expect open_book().seconds(:monday) == 12 or book.seconds(:monday) == 14
 }
 
+test "a held result is saved if the folder has gone, or if the disk can't sync a folder" {
+  var book = book_with_monday()
+  Fs.free_bytes = 0
+  expect not book.serve(:monday, 12)
+
+  Fs.free_bytes = 1_000_000
+  Fs.can_sync_folders = each(true, false)
+  removed: Path = each("state", "state/game", file)
+  io.remove_tree(removed)
+  book.refresh()
+  expect book.is_working() and open_book().seconds(:monday) == 12
+}
+
 const rivals: List<(Night, Size)> = [(:monday, 12), (:monday, 13), (:tuesday, 20), (:monday, 11)]
 
 test "games that save at the same moment all have their say" {

@@ -2,6 +2,12 @@
 import sockets { FakeSignals }
 import system { FakeDisk, FakeEnv, FakeLog, FakeStdin, FakeStdout }
 import unix { FakeTerminal }
+import ./app { Input }
+import ./bots { Bot }
+import ./floor { Fixture, step_toward }
+import ./kitchen { Command }
+import ./nights { Night }
+import ./play { key_for }
 
 with Env = FakeEnv.new(),
   Fs, Disk, FileInfo, FileControl = FakeDisk.new(),
@@ -106,4 +112,64 @@ test "--seed sets no records" {
   Env.vars["HOME"] = "/home"
   serve_monday()
   expect Stdout.out.contains("--seed sets no records") and Fs.files.is_empty()
+}
+
+// Plays a try with seed 7 in advance, and queues the same keys at the same moments for main.
+type Rehearsal { app: App, time: Duration }
+
+fn Rehearsal.new(night: Night) -> Rehearsal {
+  run_as_written()
+  Env.trusts_arguments = true
+  Env.arguments = ["--seed", "7"]
+  Stdin.after(1s, "\r{Int(night) + 1}\r")
+  var app = App.new(7)
+  for input in [Input.confirm, :choose(night), :confirm] { app.handle(input) }
+  Rehearsal { app, time: 1050ms }  // Keys come halfway between ticks.
+}
+
+fn Rehearsal.tick(edit self) {
+  @app.tick()
+  @time += 100ms
+}
+
+fn Rehearsal.perform(edit self, command: Command) {
+  Stdin.after(@time, key_for(command))
+  @app.handle(:play(command))
+  @tick()
+  while not @app.kitchen.room.is_free(:you) and @app.page is :cooking { @tick() }
+}
+
+fn Rehearsal.use(edit self, goal: Fixture) {
+  while step_toward(@app.kitchen.room.bodies[:you].tile, goal) is some(direction) {
+    @perform(:walk(direction))
+  }
+
+  @perform(:use)
+}
+
+// Has the bot play until the order in hand is served or rejected.
+fn Rehearsal.cook(edit self, bot: Bot) {
+  number = @app.kitchen.order_number()
+  while @app.page is :cooking and @app.kitchen.order_number() == number {
+    if bot.choose(@app.kitchen) is some(command) { @perform(command) } else { @tick() }
+  }
+}
+
+// Runs main, with these keys last. Returns its status, and what it printed after leaving its
+// screen.
+fn Rehearsal.end_with(self, keys: Str) -> (u8, Text) {
+  Stdin.after(@time, keys)
+  status = main()
+  (_, some(printed)) = Stdout.out.cut_bytes("\x1b[?1049l") else panic("it never left its screen")
+  expect Terminal.mode is :normal
+  (status, printed.utf8_lossy())
+}
+
+test "quitting a Saturday prints the dish that was served, with its count" {
+  var rehearsal = Rehearsal.new(:saturday)
+  rehearsal.use(:bottom_sink)
+  rehearsal.cook(:careless)
+  expect rehearsal.app.kitchen.order_number() == 2
+  expect rehearsal.end_with("qq")
+    == (0, "1  Tomato soup      12s  ★★★     Needless washes: 1 of 1\n")
 }

@@ -4,6 +4,15 @@ import ./bots { Bot }
 import ./floor { Direction, Fixture, step_toward }
 import ./kitchen { Command, Kitchen, Outcome }
 
+pub table key_for(command: Command) -> Str {
+  :walk(:left)  => "a"
+  :walk(:right) => "d"
+  :walk(:up)    => "w"
+  :walk(:down)  => "s"
+  :use          => " "
+  :scrub        => "e"
+}
+
 // Gives one command, and runs the kitchen until it's been carried out. A person taps about five
 // keys a second, so this takes at least two ticks.
 pub fn perform(edit kitchen: Kitchen, command: Command) -> Outcome? {

@@ -7,9 +7,9 @@ import system { FakeDisk }
 import ./bots { Bot, go_and_use }
 import ./floor { Fixture, Kind, Tile, step_toward }
 import ./glow { glows }
-import ./kitchen { Command }
 import ./nights { Night }
 import ./orders { Score }
+import ./play { key_for }
 import ./record_book { RecordBook }
 import ./things { Thing }
 import ./words
@@ -47,15 +47,6 @@ fn Game.resize(edit self, size: (Int, Int)) {
 }
 
 fn Game.tile(self) -> Tile { @app.kitchen.room.bodies[:you].tile }
-
-table key_for(command: Command) -> Str {
-  :walk(:left)  => "a"
-  :walk(:right) => "d"
-  :walk(:up)    => "w"
-  :walk(:down)  => "s"
-  :use          => " "
-  :scrub        => "e"
-}
 
 fn Game.walk_to(edit self, goal: Fixture) {
   while step_toward(@tile(), goal) is some(direction) {

@@ -4,7 +4,7 @@ import system { FakeDisk, FakeEnv, FakeLog, FakeStdin, FakeStdout }
 import unix { FakeTerminal }
 import ./app { Input }
 import ./bots { Bot }
-import ./floor { Fixture, step_toward }
+import ./floor { Fixture, Kind, step_toward }
 import ./kitchen { Command }
 import ./nights { Night }
 import ./play { key_for }
@@ -172,4 +172,59 @@ test "quitting a Saturday prints the dish that was served, with its count" {
   expect rehearsal.app.kitchen.order_number() == 2
   expect rehearsal.end_with("qq")
     == (0, "1  Tomato soup      12s  ★★★     Needless washes: 1 of 1\n")
+}
+
+// The rows of dishes on the result page, if the guest were now left to wait.
+fn Rehearsal.result_rows(self) -> Text {
+  var app = copy @app, session = ui.Session.new((80, 24))
+  if app.page is :replay(_) { app.handle(:confirm) }
+  while app.page is :cooking { app.tick() }
+  frame = session.render((edit provider) => with ui.View = edit provider { view.show(edit app) })
+  frame.text().lines().filter(line => line.contains("★")).map(line => "{line.trim()}\n").join("")
+}
+
+type Stage = cooking | washed | replay
+
+test "wherever a Saturday is quit, the rows that its result page would have had are printed" {
+  set_time_limit(120s)
+  var rehearsal = Rehearsal.new(:saturday)
+  served = each(0, 1, 3, 7)
+  for _ in 0..served { rehearsal.cook(:attentive) }
+
+  match each(Stage.all) {
+    :cooking => {}
+    :washed => rehearsal.use(:bottom_sink)
+    :replay => rehearsal.get_rejected()
+  }
+
+  rows = rehearsal.result_rows()
+  expect rows.count("\n") == served and rehearsal.end_with(each("qq", "pq")) == (0, rows)
+}
+
+// Goes from towel to towel until your hands are dirty, and then cooks.
+fn Rehearsal.get_rejected(edit self) {
+  while @app.kitchen.room.traces.trail(:hands(:you)) is none {
+    for towel in Kind.towel.fixtures() { @use(towel) }
+  }
+
+  @cook(:careless)
+  expect @app.page is :replay(_)
+}
+
+test "nothing is printed on quitting a weeknight, a result page or the briefing after it" {
+  var rehearsal = Rehearsal.new(each(Night.monday, :saturday))
+  (is_won, keys) = each((true, "q"), (false, "q"), (false, "rq"), (false, "r\rqq"))
+  if rehearsal.app.kitchen.night is :saturday { rehearsal.cook(:attentive) }
+  while rehearsal.app.page is :cooking {
+    if is_won { rehearsal.cook(:attentive) } else { rehearsal.tick() }
+  }
+
+  expect (rehearsal.app.page is :served) == is_won and rehearsal.end_with(keys) == (0, "")
+}
+
+test "nothing is printed if Ctrl-C or a signal ends a Saturday" {
+  var rehearsal = Rehearsal.new(:saturday)
+  rehearsal.cook(:attentive)
+  Signals.after(rehearsal.time + 1s, :term)
+  expect rehearsal.end_with(each("\x03", "q\x03", "q")) == (130, "")
 }

@@ -89,6 +89,8 @@ Those about a plate or a dish hold for each of Saturday's orders.
 ### Needless washes
 - Every served dish has a count beside its time and stars on the result page, even if Saturday was
   lost: "Needless washes: 1 of 3", or "No washing". Saturday's total has none.
+- The lines that Q prints in the middle of a Saturday have no total, and leave out the order in hand.
+  Ctrl-C and signals print none.
 - A wash is your washing your hands, or your scrubbing a station or a towel. It counts when it
   finishes, and is needless if there was no sesame on that thing just before. So it's needed if a
   cook dirties the thing meanwhile, and needless if Gus finishes scrubbing it first. When you both

@@ -46,7 +46,9 @@ nor is a remade order's plate, or anything that Gus or a cook washes. A dish has
 since the kitchen started, or since the dish before it was served, through every take.
 
 On Saturday the counts wait until the night is won or lost, since they could give away what's still
-dirty. Between orders, you're only told of "No washing".
+dirty. Between orders, you're only told of "No washing". If you quit with Q in the middle of a
+Saturday, the dishes that you served are printed once the terminal is restored, a line each, as the
+result page would list them. That sets no record.
 
 It's only advice. It costs no stars and no time, plays no part in the records, and isn't saved. A
 run with `--seed` gets it too.

@@ -2,7 +2,7 @@
 import random
 import ./kitchen { Command, Kitchen, Outcome }
 import ./nights { Night, weeknights }
-import ./orders
+import ./orders { Serving }
 import ./record_book { RecordBook }
 import ./replay { Replay }
 
@@ -83,6 +83,11 @@ pub fn App.handle(edit self, input: Input) {
 pub fn App.tick(edit self) {
   if edit @page is :replay(replay) { replay.tick() }
   if @page is :cooking and @kitchen.tick() is some(outcome) { @conclude(outcome) }
+}
+
+// The dishes that were served in a night that hasn't got to its result page.
+pub fn App.unlisted_servings(self) -> [Serving] {
+  if @page is :served | :guest_left { [] } else { @kitchen.served_earlier }
 }
 
 fn App.conclude(edit self, outcome: Outcome) {

@@ -9,6 +9,7 @@ import terminal
 import extra/term_ui as ui
 import ./app { App }
 import ./record_book { RecordBook }
+import ./result_page
 import ./view
 
 // Carry an allergy order through a kitchen full of sesame.
@@ -52,7 +53,13 @@ fn main() -> u8 {
   }
 
   match ending {
-    :quit => 0
+    :quit => {
+      for i, serving in app.unlisted_servings() {
+        Console.print(result_page.dish_line(i + 1, serving).trim_end())
+      }
+
+      0
+    }
     :interrupted => 130  // as a shell reports Ctrl-C
   }
 }

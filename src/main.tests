@@ -147,11 +147,18 @@ fn Rehearsal.use(edit self, goal: Fixture) {
   @perform(:use)
 }
 
-// Has the bot play until the order in hand is served or rejected.
-fn Rehearsal.cook(edit self, bot: Bot) {
+// Has the bot play until the order in hand is served or rejected, in no less than `seconds`.
+fn Rehearsal.cook(edit self, bot: Bot, seconds: Int = 0) {
   number = @app.kitchen.order_number()
   while @app.page is :cooking and @app.kitchen.order_number() == number {
-    if bot.choose(@app.kitchen) is some(command) { @perform(command) } else { @tick() }
+    is_early = @app.kitchen.next_step() is none
+      and @app.kitchen.room.bodies[:you].tile.is_at(:door)
+      and @app.kitchen.seconds_waited() < seconds
+    if not is_early and bot.choose(@app.kitchen) is some(command) {
+      @perform(command)
+    } else {
+      @tick()
+    }
   }
 }
 
@@ -168,7 +175,7 @@ fn Rehearsal.end_with(self, keys: Str) -> (u8, Text) {
 test "quitting a Saturday prints the dish that was served, with its count" {
   var rehearsal = Rehearsal.new(:saturday)
   rehearsal.use(:bottom_sink)
-  rehearsal.cook(:careless)
+  rehearsal.cook(:careless, seconds: 12)
   expect rehearsal.app.kitchen.order_number() == 2
   expect rehearsal.end_with("qq")
     == (0, "1  Tomato soup      12s  ★★★     Needless washes: 1 of 1\n")
@@ -220,6 +227,15 @@ test "nothing is printed on quitting a weeknight, a result page or the briefing 
   }
 
   expect (rehearsal.app.page is :served) == is_won and rehearsal.end_with(keys) == (0, "")
+}
+
+test "quitting a Saturday sets no record" {
+  var rehearsal = Rehearsal.new(:saturday)
+  rehearsal.cook(:attentive)
+  (Env.arguments, Env.vars["HOME"]) = ([], "/home")
+  Random.below.answer_next(7)
+  (status, printed) = rehearsal.end_with("qq")
+  expect status == 0 and printed.contains("Tomato soup") and Fs.files.is_empty()
 }
 
 test "nothing is printed if Ctrl-C or a signal ends a Saturday" {

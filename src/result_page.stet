@@ -88,15 +88,18 @@ fn draw_week(edit frame: Frame, best: Map<Night, Int>) {
 
 fn draw_servings(edit frame: Frame, servings: [Serving]) {
   for row, serving in servings {
-    title = "{row + 1}  {serving.dish.title}"
-    washing = words.washing(serving.washes)
-    line = serving_line(title, serving.seconds, words.stars(serving.stars), washing)
-    layout.put_centered(edit frame, servings_row + row, line, styles.plain)
+    layout.put_centered(edit frame, servings_row + row, dish_line(row + 1, serving), styles.plain)
   }
 
   total = orders.total(servings)
   last_line = serving_line("   Total", total.seconds, total.stars.with_noun("star", "stars"))
   layout.put_centered(edit frame, servings_row + servings.size, last_line, styles.heading)
+}
+
+// A dish's row in Saturday's list, padded to the width of the others.
+pub fn dish_line(number: Int, serving: Serving) -> Text {
+  title = "{number}  {serving.dish.title}"
+  serving_line(title, serving.seconds, words.stars(serving.stars), words.washing(serving.washes))
 }
 
 fn serving_line(title: Str, seconds: Int, stars: Str, washing: Str = "") -> Text {

@@ -134,10 +134,15 @@ The game keeps a log of every touch and wash, and the proofs work outward from i
 **Records** (src/records.stet, src/record_book.stet, src/app.stet)
 - A score replaces a night's record exactly when it's better, and leaves the other nights' alone.
   That's about the records once they've been read. Reading and saving them is only tested.
-- No key sets a record by itself, and the end of an order can set one only if it was served and was
-  the night's last. That a better night does set one, with the score on its page, is only tested.
-- Looking up the records writes nothing, and nor does a score in a run that may only read them. That
-  `--seed` makes such a run is only tested.
+- No key puts up a new result, and the end of an order can put one up only if it was served and was
+  the night's last. That a better night does put one up, with the score on its page, is only tested.
+- A result that's put up is saved or held, unless a record or a held result is as good already, or
+  the run may only read the records. It's called a new record only after a save has succeeded.
+- A held result is only let go for a better held one, or once records that are as good have been
+  read or saved. Looking up the records never adds a held result or changes one, and the book always
+  has a warning while anything is held. That each page and Q do try again is only tested.
+- With nothing held, looking up the records writes nothing. A run that may only read them holds
+  nothing and writes nothing. That `--seed` makes such a run is only tested.
 
 The proofs about traces, clocks and washes are about one kitchen. It's only tested that a try starts
 in a clean one with no washes counted, and keeps that kitchen through every pause, remake and order.
@@ -163,6 +168,11 @@ gives them. They don't say that the clock runs, and they don't rule out a panic.
   you do changes which fixtures a cook chooses.
 - That a saved record survives a kill, a power cut, a failing disk and other games that save at the
   same moment, and that a file that isn't understood is left as it is.
+- That over random runs of nights, damaged files and failing disks, the best that was played ends up
+  saved, and that the first look finds whatever is in the way of a save on a sound disk, apart from
+  a link to nothing above the folder.
+- That each warning gives the right path and reason, and fits 80 by 24 beside everything else.
+- That quitting a Saturday prints its result page's rows, and that no other ending prints any.
 - Saturday's sequence of dishes and its totals, choosing a night, and that a seed's weeknights are
   what they were before there was a Saturday.
 - That each served dish's count of washes is on the result page, and that counting changes no

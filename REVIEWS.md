@@ -68,3 +68,7 @@ The three above still stand. These look deliberate too.
    or a dangling link in the folder's place, the briefing says "No record yet." "Records aren't
    being kept" comes only once a night has been served, and by item 2 that time is gone. On
    Saturday, that's eight orders' work.
+
+## The owner's decisions
+All five items above are settled. Items 2, 4 and 5 have been fixed. Items 1 and 3 stay as they are,
+and NOTES.md gives their rules.

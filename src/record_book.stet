@@ -26,6 +26,7 @@ pub type RecordBook {
   folder: Path?,
 }
   claim if @is_read_only { @held.is_empty() }
+  claim if @folder is none { @trouble is not none }
 
 // `folder` is none if there's nowhere to keep records.
 pub fn RecordBook.new(folder: Path?, is_read_only: Bool = false) -> RecordBook {
@@ -38,6 +39,19 @@ pub fn RecordBook.is_working(self) -> Bool { @trouble is none }
 pub fn RecordBook.refresh(edit self) {
   claim if (old @held).is_empty() { save_if_better never called and io.sync never called }
   claim never uses files except [files.read, save_if_better, io.sync]
+  claim if not @held.is_empty() { @trouble is not none }
+
+  // Looking never adds a held result, and only lets one go once the disk has one that's as good.
+  claim every night: Night {
+    @held.get(night) is none or @held.get(night) == (old @held).get(night)
+  }
+
+  claim every night: Night {
+    if (old @held).get(night) is some(score) and @held.get(night) is none {
+      (any load returned found { found.covers(night, score) })
+        or (any save_if_better returned saved { saved.0.covers(night, score) })
+    }
+  }
 
   folder = @folder else return
   records = load(folder) catch trouble {
@@ -63,6 +77,18 @@ pub fn RecordBook.refresh(edit self) {
 pub fn RecordBook.submit(edit self, night: Night, score: Score) -> Bool {
   claim if @is_read_only { save_if_better never called and io.sync never called }
   claim never uses files except [files.read, save_if_better, io.sync]
+  claim if not @held.is_empty() { @trouble is not none }
+
+  // The harm: a result is thrown away, or is called a record though it wasn't saved.
+  claim @is_read_only or @records.covers(night, score) or @held.covers(night, score)
+  claim every other: Night {
+    if (old @held).get(other) is some(was) and not @held.covers(other, was) {
+      (any load returned found { found.covers(other, was) })
+        or (any save_if_better returned saved { saved.0.covers(other, was) })
+    }
+  }
+
+  claim if result { @records.get(night) == score and save_if_better returned _ }
 
   @refresh()
   if @is_read_only or not @records.is_beaten_by(night, score) { return false }
@@ -123,6 +149,12 @@ fn understand(file: Path, contents: [u8]?) -> Records {
 
 // Another game may have saved since the last read, so this compares again while the others wait.
 fn save_if_better(folder: Path, results: Records) -> (Records, Bool) fails Trouble {
+  claim if succeeds {
+    every night: Night {
+      if results.get(night) is some(score) { result.0.covers(night, score) }
+    }
+  }
+
   file = file_in(folder)
   var records = Records.new(), is_new = false
   {

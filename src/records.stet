@@ -18,6 +18,11 @@ pub fn Records.is_beaten_by(self, night: Night, score: Score) -> Bool {
   score.seconds < record.seconds
 }
 
+// Whether this has a score for the night that's at least as good.
+pub spec fn Records.covers(self, night: Night, score: Score) -> Bool {
+  not @is_beaten_by(night, score)
+}
+
 // Keeps the score if it's a new record, and returns whether it was.
 pub fn Records.offer(edit self, night: Night, score: Score) -> Bool {
   claim result == match (old @best).get(night) {
@@ -44,8 +49,33 @@ pub fn Records.offer(edit self, night: Night, score: Score) -> Bool {
 
 // Offers each of the results, and returns whether any was a new record.
 pub fn Records.offer_all(edit self, results: Records) -> Bool {
+  claim result == any night, score in results.best { (old self).is_beaten_by(night, score) }
+  claim every night: Night {
+    @get(night)
+      == if results.get(night) is some(score) and (old self).is_beaten_by(night, score) {
+        score
+      } else {
+        (old self).get(night)
+      }
+  }
+
   var is_any_new = false
   for night, score in results.best {
+    invariant is_any_new == any done, offered in results.best {
+      not _rest.has(done) and (old self).is_beaten_by(done, offered)
+    }
+
+    invariant every other: Night {
+      @get(other)
+        == if results.get(other) is some(offered)
+            and not _rest.has(other)
+            and (old self).is_beaten_by(other, offered) {
+              offered
+            } else {
+              (old self).get(other)
+            }
+    }
+
     if @offer(night, score) { is_any_new = true }
   }
 
@@ -53,6 +83,15 @@ pub fn Records.offer_all(edit self, results: Records) -> Bool {
 }
 
 pub fn Records.keep_better_than(edit self, other: Records) {
+  claim every night: Night {
+    @get(night)
+      == if (old self).get(night) is some(score) and other.is_beaten_by(night, score) {
+        score
+      } else {
+        none
+      }
+  }
+
   @best.retain((night, score) => other.is_beaten_by(night, score))
 }
 

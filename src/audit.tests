@@ -3,7 +3,7 @@
 import ./floor { Fixture, Kind, Tile }
 import ./kitchen { Kitchen }
 import ./nights { Night }
-import ./play { Wanderer }
+import ./play { Wanderer, has_sesame }
 import ./room { Bodies, Chore, Room }
 import ./things { Person, Thing }
 import ./traces { Action, Event, Link }
@@ -150,9 +150,7 @@ fn Audit.catch_up(edit self, kitchen: Kitchen, actions: [Action]) {
   }
 
   @events_seen = room.traces.log.size
-  for thing in all_things() {
-    expect (room.traces.trail(thing) is not none) == @dirty.has(thing)
-  }
+  for thing in all_things() { expect has_sesame(room, thing) == @dirty.has(thing) }
 
   expect kitchen.servings().map(serving => serving.washes) == @washes
 }

@@ -1,8 +1,7 @@
 // Three ways to play a night, each at a person's speed.
 import ./floor { Direction, Fixture, Kind, Tile }
 import ./kitchen { Command, Kitchen, Outcome }
-import ./play { perform }
-import ./things { Thing }
+import ./play { has_sesame, perform }
 
 // `careless` never washes. `anxious` remembers only its own hands, and scrubs every station before
 // it cooks there. `attentive` remembers every glow and every wash.
@@ -22,13 +21,13 @@ pub fn Bot.play(self, edit kitchen: Kitchen) -> Outcome {
 // Returns none to stand still for a tick.
 pub fn Bot.choose(self, kitchen: Kitchen, just_scrubbed: Bool = false) -> Command? {
   kind = kitchen.next_step() else return go_and_use(kitchen, :door)
-  if self is not :careless and is_dirty(kitchen, :hands(:you)) {
+  if self is not :careless and has_sesame(kitchen.room, :hands(:you)) {
     return go_and_use(kitchen, @pick(kitchen, :sink))
   }
 
   if self is :attentive and kitchen.wet_ticks_left() > 30 {
     towel = @pick(kitchen, :towel)
-    if distance(kitchen, towel) <= 2 and not is_dirty(kitchen, :fixture(towel)) {
+    if distance(kitchen, towel) <= 2 and not has_sesame(kitchen.room, :fixture(towel)) {
       return go_and_use(kitchen, towel)
     }
   }
@@ -39,7 +38,7 @@ pub fn Bot.choose(self, kitchen: Kitchen, just_scrubbed: Bool = false) -> Comman
   should_scrub = match self {
     :careless => false
     :anxious => not just_scrubbed
-    :attentive => is_dirty(kitchen, :fixture(station))
+    :attentive => has_sesame(kitchen.room, :fixture(station))
   }
 
   if should_scrub { :scrub } else if kitchen.wet_ticks_left() > 0 { none } else { :use }
@@ -48,14 +47,12 @@ pub fn Bot.choose(self, kitchen: Kitchen, just_scrubbed: Bool = false) -> Comman
 fn Bot.pick(self, kitchen: Kitchen, kind: Kind) -> Fixture {
   fixtures = kind.fixtures()
   best = fixtures.min_by(fixture => {
-    avoids = self is :attentive and is_dirty(kitchen, :fixture(fixture))
+    avoids = self is :attentive and has_sesame(kitchen.room, :fixture(fixture))
     distance(kitchen, fixture) + if avoids { 14 } else { 0 }
   })
 
   best else panic("the kitchen has every kind of fixture")
 }
-
-fn is_dirty(kitchen: Kitchen, thing: Thing) -> Bool { kitchen.room.traces.trail(thing) is not none }
 
 fn distance(kitchen: Kitchen, fixture: Fixture) -> Int {
   tile = kitchen.room.bodies[:you].tile

@@ -1,6 +1,7 @@
 import random
 import ./floor
 import ./floor { Direction }
+import ./play { has_sesame }
 
 type Shift { room: Room, cooks: List<Cook> }
 
@@ -22,10 +23,10 @@ const at_door = Tile { x: 5, y: 7 }
 test "Ana takes sesame from the jar to a board, a fridge and a towel, and then washes" (seed: Int) {
   var shift = Shift.new([:salads], at_door, seed)
   while shift.cooks[0].goal.kind is not :sink { shift.run(1) }
-  dirty = Fixture.all.filter(fixture => shift.room.traces.trail(:fixture(fixture)) is not none)
+  dirty = Fixture.all.filter(fixture => has_sesame(shift.room, :fixture(fixture)))
   expect dirty.map(fixture => fixture.kind.name).sorted() == ["board", "fridge", "sesame", "towel"]
   while shift.cooks[0].goal.kind is :sink { shift.run(1) }
-  expect shift.room.traces.trail(:hands(:ana)) is none
+  expect not has_sesame(shift.room, :hands(:ana))
 }
 
 test "a cook uses the other of a pair about one time in five" {
@@ -107,7 +108,7 @@ test "Kit waits for the jar until Ana has left it" {
 test "cooks do run into you in an aisle" {
   var shift = Shift.new(Role.all, Tile { x: 4, y: 4 }, 0)
   shift.run(900)
-  expect shift.room.traces.trail(:hands(:you)) is not none
+  expect has_sesame(shift.room, :hands(:you))
 }
 
 test "wherever you stand, Ana has her hands in the jar within a second" {
@@ -115,7 +116,7 @@ test "wherever you stand, Ana has her hands in the jar within a second" {
   if not you.is_floor() { return }
   var shift = Shift.new(Role.all, you, 0)
   shift.run(10)
-  expect shift.room.traces.trail(:hands(:ana)) is not none
+  expect has_sesame(shift.room, :hands(:ana))
 }
 
 // Where this cook would be after acting, and at what chore, if you were out of the way.

@@ -1,5 +1,6 @@
 import ./floor { Fixture }
 import ./kitchen { Kitchen }
+import ./play { has_sesame }
 import ./things { Person, sesame }
 
 const ana: Thing = :hands(:ana)
@@ -53,7 +54,7 @@ test "someone who watches only the glows always knows just what's dirty" {
     }
 
     for thing in things {
-      expect remembered.has(thing) == (kitchen.room.traces.trail(thing) is not none)
+      expect remembered.has(thing) == has_sesame(kitchen.room, thing)
     }
   }
 }

@@ -2,7 +2,7 @@ import ./floor { step_toward }
 import ./glow { glows }
 import ./nights { weeknights }
 import ./orders { Dish }
-import ./play { Wanderer, carry_on, perform, perform_at, wait }
+import ./play { Wanderer, carry_on, has_sesame, perform, perform_at, wait }
 
 // Monday's salad, which has just been ordered, with the kitchen to yourself.
 fn alone() -> Kitchen {
@@ -63,7 +63,7 @@ fn Kitchen.bears_out(self, notice: Notice) -> Bool {
     :wet_hands => @wet_ticks_left() > 0
     :no_sesame => here == :sesame
     :cannot_scrub => here is some(:sesame | :sink | :door)
-    :unfinished => @room.traces.trail(:plate) is none and @next_step() is not none
+    :unfinished => not has_sesame(@room, :plate) and @next_step() is not none
   }
 }
 
@@ -209,7 +209,7 @@ test "Kit steps onto your tile at the jar, stumbles, and then uses it" (seed: In
 
   while not kitchen.is_glowing(:hands(:kit)) { wait(edit kitchen, 1) }
   expect kitchen.room.now() <= 30 and kitchen.room.bodies[:you].tile == below_the_jar
-  expect kitchen.room.traces.trail(:hands(:you)) is none
+  expect not has_sesame(kitchen.room, :hands(:you))
 }
 
 test "a dirty cook who runs into you at the jar can spoil the plate through your hands" {
@@ -223,7 +223,7 @@ test "a dirty cook who runs into you at the jar can spoil the plate through your
     // In some kitchens, the dirty cooks all come to the jar's other side.
     to_your_hands = kitchen.room.traces.trail(:hands(:you)) else continue
     brushed += 1
-    expect kitchen.is_glowing(:hands(:you)) and kitchen.room.traces.trail(:plate) is none
+    expect kitchen.is_glowing(:hands(:you)) and not has_sesame(kitchen.room, :plate)
     expect to_your_hands[0].from == :fixture(:jar)
     expect to_your_hands.last()?.from is some(:hands(cook))
       and kitchen.room.bodies[cook].tile == below_the_jar
@@ -240,8 +240,7 @@ test "a dirty cook who runs into you at the jar can spoil the plate through your
 // Waits for Ana to dirty a fridge, and then fetches the food from it. Returns that fridge.
 fn Kitchen.spoil_plate(edit self) -> Fixture {
   wait(edit self, 150)
-  fridge = Kind.fridge.fixtures()
-      .first_where(fixture => { @room.traces.trail(:fixture(fixture)) is not none })
+  fridge = Kind.fridge.fixtures().first_where(fixture => has_sesame(@room, :fixture(fixture)))
     else panic("Ana has been to a fridge")
   @use_each([fridge])
   fridge
@@ -265,9 +264,9 @@ test "a spoiled order is remade on a clean plate, in the same dirty kitchen" {
   kitchen.remake()
   expect kitchen.waiting_commands.is_empty()
   expect kitchen.steps_done == 0 and kitchen.remakes == 1 and kitchen.ticks_left() == ticks_left
-  expect kitchen.room.traces.trail(:plate) is none
-  expect kitchen.room.traces.trail(:hands(:you)) is not none
-  expect kitchen.room.traces.trail(:fixture(fridge)) is not none
+  expect not has_sesame(kitchen.room, :plate)
+  expect has_sesame(kitchen.room, :hands(:you))
+  expect has_sesame(kitchen.room, :fixture(fridge))
 }
 
 test "a remake doesn't dry your hands" {
@@ -306,14 +305,14 @@ test "the chef's praise is gone by the time that the plate is spoiled" {
   kitchen.use_each([:door])
   expect kitchen.notice() == :unfinished
   kitchen.use_each([:bottom_pan])
-  expect kitchen.room.traces.trail(:plate) is not none and kitchen.notice() is none
+  expect has_sesame(kitchen.room, :plate) and kitchen.notice() is none
 }
 
 test "only the chef acts any differently in a dirty kitchen" (night: Night, seed: Int) {
   var clean = handled_everything(night, seed, dips_into_jar: false)
   var dirty = handled_everything(night, seed, dips_into_jar: true)
-  expect clean.room.traces.trail(:fixture(:oven)) is none
-  expect dirty.room.traces.trail(:fixture(:oven)) is not none
+  expect not has_sesame(clean.room, :fixture(:oven))
+  expect has_sesame(dirty.room, :fixture(:oven))
 
   var player = Wanderer.new(seed)
   loop {

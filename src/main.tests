@@ -7,7 +7,7 @@ import ./bots { Bot }
 import ./floor { Fixture, Kind, step_toward }
 import ./kitchen { Command }
 import ./nights { Night }
-import ./play { key_for }
+import ./play { has_sesame, key_for }
 
 with Env = FakeEnv.new(),
   Fs, Disk, FileInfo, FileControl = FakeDisk.new(),
@@ -210,7 +210,7 @@ test "wherever a Saturday is quit, the rows that its result page would have had 
 
 // Goes from towel to towel until your hands are dirty, and then cooks.
 fn Rehearsal.get_rejected(edit self) {
-  while @app.kitchen.room.traces.trail(:hands(:you)) is none {
+  while not has_sesame(@app.kitchen.room, :hands(:you)) {
     for towel in Kind.towel.fixtures() { @use(towel) }
   }
 

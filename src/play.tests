@@ -3,6 +3,10 @@ import random { Rng }
 import ./bots { Bot }
 import ./floor { Direction, Fixture, step_toward }
 import ./kitchen { Command, Kitchen, Outcome }
+import ./room { Room }
+import ./things { Thing }
+
+pub fn has_sesame(room: Room, thing: Thing) -> Bool { room.traces.trail(thing) is not none }
 
 pub table key_for(command: Command) -> Str {
   :walk(:left)  => "a"

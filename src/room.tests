@@ -1,8 +1,7 @@
 import ./floor
+import ./play { has_sesame }
 
 const at_jar = Tile { x: 6, y: 3 }
-
-fn Room.has_sesame(self, thing: Thing) -> Bool { @traces.trail(thing) is not none }
 
 fn Room.go(edit self, person: Person, goal: Fixture) {
   while floor.step_toward(@bodies[person].tile, goal) is some(direction) {
@@ -39,9 +38,9 @@ test "counters stop a step" {
 test "passing close by isn't a touch, but running into someone is" {
   var room = after_the_jar()
   room.walk(:you, :right, 0)
-  expect not room.has_sesame(:hands(:you))
+  expect not has_sesame(room, :hands(:you))
   room.walk(:you, :down, 0)
-  expect room.has_sesame(:hands(:you)) and not room.has_sesame(:plate)
+  expect has_sesame(room, :hands(:you)) and not has_sesame(room, :plate)
   expect not room.is_free(:you) and not room.is_free(:ana)
 }
 
@@ -61,16 +60,16 @@ test "a dirty tool or handle spoils the plate, and its clean twin doesn't" {
   var room = Room.new([(:you, Tile { x: 12, y: 7 }), (:ana, at_jar)])
   for fixture in [Fixture.jar, dirty, :ladle] { room.work(:ana, :handle, fixture) }
   room.work(:you, :cook, clean)
-  expect not room.has_sesame(:plate)
+  expect not has_sesame(room, :plate)
   room.work(:you, :cook, dirty)
-  expect room.has_sesame(:plate)
+  expect has_sesame(room, :plate)
 }
 
 test "dirty hands spoil the plate at a clean station" {
   var room = Room.new([(:you, at_jar)])
   room.work(:you, :handle, :jar)
   room.work(:you, :cook, each(Fixture.oven, Fixture.tongs))
-  expect room.has_sesame(:plate)
+  expect has_sesame(room, :plate)
 }
 
 test "washing takes its whole time, and a dirty towel undoes it" {
@@ -79,13 +78,13 @@ test "washing takes its whole time, and a dirty towel undoes it" {
   room.go(:ana, :top_sink)
   room.start_job(:ana, :wash_hands)
   for _ in 0..20 {
-    expect room.finish_job(:ana) is none and room.has_sesame(:hands(:ana))
+    expect room.finish_job(:ana) is none and has_sesame(room, :hands(:ana))
     room.tick()
   }
 
-  expect room.finish_job(:ana) == :wash_hands and not room.has_sesame(:hands(:ana))
+  expect room.finish_job(:ana) == :wash_hands and not has_sesame(room, :hands(:ana))
   room.work(:ana, :dry_hands, :top_towel)
-  expect room.has_sesame(:hands(:ana))
+  expect has_sesame(room, :hands(:ana))
 }
 
 test "a towel takes sesame from anyone's hands, and gives it to anyone's" {
@@ -94,7 +93,7 @@ test "a towel takes sesame from anyone's hands, and gives it to anyone's" {
   room.work(first, :handle, :jar)
   room.work(first, :dry_hands, :top_towel)
   room.go(first, :top_sink)
-  expect not room.has_sesame(:hands(second))
+  expect not has_sesame(room, :hands(second))
   room.work(second, :dry_hands, :top_towel)
   expect room.traces.trail(:hands(second))?.size == 3
 }
@@ -104,14 +103,14 @@ test "two cooks who collide brush hands, whichever of them was walking" {
   room.work(:ana, :handle, :jar)
   (walker, direction) = each((Person.ben, Direction.down), (:ana, :up))
   room.walk(walker, direction, 0)
-  expect room.has_sesame(:hands(:ben)) and not room.is_free(:ben) and not room.is_free(:ana)
+  expect has_sesame(room, :hands(:ben)) and not room.is_free(:ben) and not room.is_free(:ana)
 }
 
 test "scrubbing cleans the fixture, and leaves the hands as they were" {
   var room = after_the_jar()
   room.work(:ana, :handle, :tongs)
   room.work(:ana, :scrub, :tongs)
-  expect not room.has_sesame(:fixture(:tongs)) and room.has_sesame(:hands(:ana))
+  expect not has_sesame(room, :fixture(:tongs)) and has_sesame(room, :hands(:ana))
 }
 
 test "the film shows where everyone was" {
@@ -130,7 +129,7 @@ test "your wash is needless exactly if there was no sesame on the thing" {
   )
   var room = Room.new([(:you, at_jar)])
   for handled in [Fixture.jar, :top_board, :top_towel] { room.work(:you, :handle, handled) }
-  expect room.has_sesame(thing)
+  expect has_sesame(room, thing)
   room.work(:you, chore, fixture)
   expect room.your_washes == Washes { total: 1, needless: 0 }
   room.work(:you, chore, fixture)
@@ -151,7 +150,7 @@ test "a wash is needed if sesame arrives while it's under way" {
   room.go(:you, :top_sink)
   room.start_job(:you, :wash_hands)
   room.go(:ana, :top_sink)
-  expect room.has_sesame(:hands(:you)) and room.your_washes == Washes {}
+  expect has_sesame(room, :hands(:you)) and room.your_washes == Washes {}
   room.finish(:you)
   expect room.your_washes == Washes { total: 1, needless: 0 }
 }

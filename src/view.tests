@@ -9,9 +9,8 @@ import ./floor { Fixture, Kind, Tile, step_toward }
 import ./glow { glows }
 import ./nights { Night }
 import ./orders { Score }
-import ./play { key_for }
+import ./play { has_sesame, key_for }
 import ./record_book { RecordBook }
-import ./things { Thing }
 import ./words
 
 with Fs, Disk, FileInfo, FileControl = FakeDisk.new()
@@ -73,7 +72,7 @@ test "a trace shows while it's new, and then there's no sign of it" {
   game.wait(10)
   expect game.screen().contains("∴ Ana's hands")
   game.wait(20)
-  expect game.app.kitchen.room.traces.trail(:hands(:ana)) is not none
+  expect has_sesame(game.app.kitchen.room, :hands(:ana))
   expect not game.screen().replace("(∴∴∴)", "").contains("∴")
 }
 
@@ -82,7 +81,7 @@ test "a faded trace doesn't change the hint at a fixture" {
   game.wait(200)
   (station, is_dirty) = each((Fixture.top_board, true), (Fixture.tongs, false))
   game.walk_to(station)
-  expect (game.app.kitchen.room.traces.trail(:fixture(station)) is not none) == is_dirty
+  expect has_sesame(game.app.kitchen.room, :fixture(station)) == is_dirty
   expect game.screen().lines()[layout.message_row + 1].trim() == "E: scrub the {station.title}"
 }
 
@@ -130,10 +129,10 @@ test "E scrubs a trace away" {
   var game = Game.new()
   game.wait(200)
   game.walk_to(:top_board)
-  expect game.app.kitchen.room.traces.trail(:fixture(:top_board)) is not none
+  expect has_sesame(game.app.kitchen.room, :fixture(:top_board))
   game.press(each("e", "E"))
   game.wait(41)
-  expect game.app.kitchen.room.traces.trail(:fixture(:top_board)) is none
+  expect not has_sesame(game.app.kitchen.room, :fixture(:top_board))
   expect game.screen().contains("° top board")
 }
 
@@ -166,7 +165,7 @@ test "Enter doesn't skip a replay that the terminal is too small to show" {
 // Waits until Ana has dirtied the top board, and then chops on it.
 fn Game.get_rejected(edit self) {
   @wait(200)
-  expect @app.kitchen.room.traces.trail(:fixture(:top_board)) is not none
+  expect has_sesame(@app.kitchen.room, :fixture(:top_board))
   for fixture in [Fixture.bottom_fridge, :top_board, :door] { @use(fixture) }
 }
 
@@ -469,7 +468,7 @@ test "Saturday's dishes come in the same sequence, however slowly or badly you p
 
 // Goes from towel to towel until your hands are dirty, and then cooks the next step.
 fn Game.spoil_plate(edit self) {
-  while @app.kitchen.room.traces.trail(:hands(:you)) is none {
+  while not has_sesame(@app.kitchen.room, :hands(:you)) {
     for towel in Kind.towel.fixtures() { @use(towel) }
   }
 
@@ -832,8 +831,6 @@ fn Game.scrub(edit self, goal: Fixture) {
   @wait(41)
 }
 
-fn Game.is_dirty(self, thing: Thing) -> Bool { @app.kitchen.room.traces.trail(thing) is not none }
-
 // Gets to a fixture as quickly as it can without running into anyone.
 fn Game.hurry_to(edit self, goal: Fixture) {
   while not @tile().is_at(goal) or not @app.kitchen.room.is_free(:you) {
@@ -879,7 +876,7 @@ test "a wash before the order counts, costs no stars, and isn't carried into the
 
 test "the second scrub of a board is needless, whichever board is then used" {
   var game = Game.on_night(2)
-  while not game.is_dirty(:fixture(:bottom_board)) { game.wait(1) }
+  while not has_sesame(game.app.kitchen.room, :fixture(:bottom_board)) { game.wait(1) }
   game.wait(30)
   for _ in 0..2 { game.scrub(:bottom_board) }
   game.serve_by([:bottom_fridge, each(Fixture.bottom_board, :top_board), :bottom_pan, :ladle])
@@ -888,7 +885,7 @@ test "the second scrub of a board is needless, whichever board is then used" {
 
 test "washing off what a towel gave you is needed, and drying isn't a wash" {
   var game = Game.on_night(2)
-  while not game.is_dirty(:fixture(:top_towel)) { game.wait(1) }
+  while not has_sesame(game.app.kitchen.room, :fixture(:top_towel)) { game.wait(1) }
   for fixture in [Fixture.top_towel, :top_sink, :bottom_towel] { game.use(fixture) }
   game.serve()
   expect game.shows("Needless washes: 0 of 1")
@@ -898,7 +895,7 @@ test "a dish has the washes of every take, but not the remade plate's" {
   var game = Game.on_night(1)
   game.scrub(:bottom_pan)
   game.serve_by([:bottom_fridge, :top_board])
-  expect game.shows("REJECTED") and game.is_dirty(:hands(:you))
+  expect game.shows("REJECTED") and has_sesame(game.app.kitchen.room, :hands(:you))
   game.press("\r")
   game.use(:bottom_sink)
   game.serve_by([:top_fridge, :bottom_board, :tongs])

@@ -4,178 +4,128 @@ import io
 import random
 import system
 import system { FakeDisk }
-import ./bots { Bot, go_and_use }
-import ./floor { Fixture, Kind, Tile, step_toward }
+import ./floor { Fixture, Tile }
+import ./game { DishRow, Game, salad_route }
 import ./glow { glows }
 import ./nights { Night }
 import ./orders { Score }
-import ./play { has_sesame, key_for }
+import ./play { has_sesame }
 import ./record_book { RecordBook }
 import ./words
 
 with Fs, Disk, FileInfo, FileControl = FakeDisk.new()
 
-type Game { app: App, session: ui.Session }
-
-// Begins with Monday under way.
-fn Game.new() -> Game {
-  var game = Game { app: App.new(1), session: ui.Session.new((80, 24)) }
-  game.press("\r\r")
-  game
-}
-
-fn Game.screen(edit self) -> Text {
-  @session.render((edit provider) => with ui.View = edit provider { show(edit @app) }).text()
-}
-
-fn Game.wait(edit self, ticks: Int) {
-  for _ in 0..ticks {
-    @session.advance(100ms)
-    _ = @screen()
-  }
-}
-
-fn Game.press(edit self, keys: Str) {
-  @session.send_keys(keys)
-  _ = @screen()
-}
-
-fn Game.resize(edit self, size: (Int, Int)) {
-  @session.resize(size)
-  _ = @screen()
-}
-
-fn Game.tile(self) -> Tile { @app.kitchen.room.bodies[:you].tile }
-
-fn Game.walk_to(edit self, goal: Fixture) {
-  while step_toward(@tile(), goal) is some(direction) {
-    @press(key_for(:walk(direction)))
-    @wait(3)
-  }
-}
-
-fn Game.use(edit self, goal: Fixture) {
-  @walk_to(goal)
-  @press(" ")
-  @wait(if goal is :door { 1 } else { 22 })
-}
-
 test "arrows and letters both walk" {
-  var game = Game.new()
+  var game = Game.new().cooking(:monday)
   game.press(each("\x1b[A\x1b[D", "wa", "WA"))
   game.wait(2)
   expect game.tile() == Tile { x: 4, y: 6 }
 }
 
 test "a trace shows while it's new, and then there's no sign of it" {
-  var game = Game.new()
+  var game = Game.new().cooking(:monday)
   game.wait(10)
-  expect game.screen().contains("∴ Ana's hands")
+  expect game.shows("∴ Ana's hands")
   game.wait(20)
   expect has_sesame(game.app.kitchen.room, :hands(:ana))
   expect not game.screen().replace("(∴∴∴)", "").contains("∴")
 }
 
 test "a faded trace doesn't change the hint at a fixture" {
-  var game = Game.new()
+  var game = Game.new().cooking(:monday)
   game.wait(200)
   (station, is_dirty) = each((Fixture.top_board, true), (Fixture.tongs, false))
   game.walk_to(station)
   expect has_sesame(game.app.kitchen.room, :fixture(station)) == is_dirty
-  expect game.screen().lines()[layout.message_row + 1].trim() == "E: scrub the {station.title}"
+  expect game.lines()[layout.message_row + 1] == "E: scrub the {station.title}"
 }
 
 test "the ticket and the clock follow the cooking" {
-  var game = Game.new()
-  expect game.screen().contains("The order comes in 10s")
+  var game = Game.new().cooking(:monday)
+  expect game.shows("The order comes in 10s")
   game.wait(100)
-  expect game.screen().contains("▸ Fetch from a fridge")
-    and game.screen().contains("★★★ for 15s more")
+  expect game.shows("▸ Fetch from a fridge") and game.shows("★★★ for 15s more")
   game.use(:bottom_fridge)
-  expect game.screen().contains("✓ Fetch from a fridge") and game.screen().contains("▸board")
+  expect game.shows("✓ Fetch from a fridge") and game.shows("▸board")
 }
 
 test "the clock doesn't reach zero early" {
-  var game = Game.new()
+  var game = Game.new().cooking(:monday)
   game.wait(249)
-  expect game.screen().contains("★★★ for 1s more")
+  expect game.shows("★★★ for 1s more")
   game.wait(2)
-  expect game.screen().contains("★★☆ for 10s more")
+  expect game.shows("★★☆ for 10s more")
 }
 
 test "washing shows its progress, and leaves wet hands" {
-  var game = Game.new()
+  var game = Game.new().cooking(:monday)
   game.use(:bottom_sink)
-  expect game.screen().contains("Wet hands: 5s")
+  expect game.shows("Wet hands: 5s")
   game.press(" ")
   game.wait(11)
-  expect game.screen().contains("Washing your hands ━━━━━━━━━━··········")
+  expect game.shows("Washing your hands ━━━━━━━━━━··········")
 }
 
 test "you aren't told to wait for hands that have dried" {
-  var game = Game.new()
+  var game = Game.new().cooking(:monday)
   game.wait(100)
   game.use(:bottom_sink)
   game.walk_to(:bottom_fridge)
   game.wait(game.app.kitchen.wet_ticks_left() - 3)
   game.press(" ")
   game.wait(2)
-  expect game.screen().contains("Your hands are wet")
+  expect game.shows("Your hands are wet")
   game.wait(1)
   expect game.screen().lines()[layout.message_row + 1].contains("Space: fetch from a fridge")
 }
 
 test "E scrubs a trace away" {
-  var game = Game.new()
+  var game = Game.new().cooking(:monday)
   game.wait(200)
   game.walk_to(:top_board)
   expect has_sesame(game.app.kitchen.room, :fixture(:top_board))
   game.press(each("e", "E"))
   game.wait(41)
   expect not has_sesame(game.app.kitchen.room, :fixture(:top_board))
-  expect game.screen().contains("° top board")
+  expect game.shows("° top board")
 }
 
 test "the game waits while the terminal is too small" {
-  var game = Game.new()
+  var game = Game.new().cooking(:monday)
   game.resize(each((79, 24), (80, 23), (1, 1)))
   game.wait(20)
   expect game.app.kitchen.room.now() == 0
   game.resize((200, 60))
   game.wait(20)
-  expect game.app.kitchen.room.now() == 20 and game.screen().contains("Garden salad")
+  expect game.app.kitchen.room.now() == 20 and game.shows("Garden salad")
 }
 
 test "Enter doesn't start a night before the terminal is large enough for the instructions" {
-  var game = Game { app: App.new(1), session: ui.Session.new((60, 20)) }
+  var game = Game.new(size: (60, 20))
   game.press("\r\r")
   game.resize((80, 24))
-  expect game.screen().contains("One guest can't have sesame")
+  expect game.shows("One guest can't have sesame")
 }
 
 test "Enter doesn't skip a replay that the terminal is too small to show" {
-  var game = Game.new()
+  var game = Game.new().cooking(:monday)
   game.get_rejected()
   game.resize((60, 20))
   game.press("\r")
   game.resize((80, 24))
-  expect game.screen().contains("REJECTED")
-}
-
-// Waits until Ana has dirtied the top board, and then chops on it.
-fn Game.get_rejected(edit self) {
-  @wait(200)
-  expect has_sesame(@app.kitchen.room, :fixture(:top_board))
-  for fixture in [Fixture.bottom_fridge, :top_board, :door] { @use(fixture) }
+  expect game.shows("REJECTED")
 }
 
 test "the chef replays a spoiled plate's touches while the clock waits, and then it's remade" {
-  var game = Game.new(), told = List<Text>()
-  game.get_rejected()
+  var game = Game.new().cooking(:monday), told = List<Text>()
+  game.wait(200)
+  expect has_sesame(game.app.kitchen.room, :fixture(:top_board))
+  for fixture in [Fixture.bottom_fridge, :top_board, :door] { game.use(fixture) }
+
   time = game.app.kitchen.room.now()
   for _ in 0..100 {
     game.press(" ")  // The key that showed the plate may still be held.
-    told.push_unique(game.screen().lines()[layout.message_row + 1].trim())
+    told.push_unique(game.lines()[layout.message_row + 1])
     game.wait(1)
   }
 
@@ -186,38 +136,29 @@ test "the chef replays a spoiled plate's touches while the clock waits, and then
   ]
   expect game.app.kitchen.room.now() == time
   game.press("\x1b[D")
-  expect game.screen().contains("2/3")
+  expect game.shows("2/3")
   game.press("\r")
-  expect game.screen().contains("take 2") and game.screen().contains("▸ Fetch from a fridge")
+  expect game.shows("take 2") and game.shows("▸ Fetch from a fridge")
 }
 
 test "a clean salad earns its stars, and leads on to Tuesday or another try" {
-  var game = Game.new()
+  var game = Game.new().cooking(:monday)
   game.wait(100)
   for fixture in [Fixture.bottom_fridge, :bottom_board, :tongs, :door] { game.use(fixture) }
-  expect game.screen().contains("Garden salad, served clean in 13s  ★★★")
+  expect game.shows("Garden salad, served clean in 13s  ★★★")
   (key, night, step) = each(("\r", "Tuesday", "Pour with the ladle"), ("r", "Monday", "Dress with"))
   game.press(key)
-  expect game.screen().contains(night) and game.screen().contains(step)
+  expect game.shows(night) and game.shows(step)
 }
 
 test "the guest goes home if nothing is served" {
-  var game = Game.new()
+  var game = Game.new().cooking(:monday)
   game.wait(701)
-  expect game.screen().contains("gone home hungry")
-}
-
-// Unlike `wait`, this can stop between two ticks.
-fn Game.wait_hundredths(edit self, count: Int) {
-  for _ in 0..count {
-    @session.advance(10ms)
-    _ = @screen()
-  }
+  expect game.shows("gone home hungry")
 }
 
 test "a step that's taken just after Enter is as early, however long the briefing was read" {
-  var game = Game { app: App.new(7), session: ui.Session.new((80, 24)) }
-  game.press("\r")
+  var game = Game.new(seed: 7).at_briefing(:monday)
   game.wait_hundredths(each(100, 107))
   game.press("\r")
   game.wait_hundredths(5)
@@ -241,9 +182,9 @@ fn Game.fidget(edit self, seed: Int) -> List<Text> {
 
 test "the same keys at the same moments draw the same try, whenever it was begun" {
   set_time_limit(120s)
-  var lost = Game.new()
-  lost.wait(701)
-  for original in [Game { app: App.new(1), session: ui.Session.new((80, 24)) }, lost] {
+  var lost = Game.new().cooking(:monday)
+  lost.wait(701)  // The beat has to have run until the very end of the last try.
+  for original in [Game.new(), lost] {
     for delay in 0..10 {
       var prompt = copy original, reader = copy original, skipper = copy original
       for _ in 0..2 {
@@ -264,18 +205,19 @@ test "the same keys at the same moments draw the same try, whenever it was begun
 
 // A game on each of the pages.
 fn games_on_every_page() -> List<Game> {
-  var game = Game { app: App.new(1), session: ui.Session.new((80, 24)) }
+  var game = Game.new()
   var games: List<Game> = [game]
   for key in ["\r", "\r", "p"] {
     game.press(key)
     games.push(game)
   }
 
-  var rejected = Game.new(), served = Game.new(), abandoned = Game.new()
+  var rejected = Game.new().cooking(:monday)
+  var served = Game.new().cooking(:monday)
+  var abandoned = Game.new().cooking(:monday)
   rejected.get_rejected()
-  served.wait(100)
-  for fixture in [Fixture.bottom_fridge, :bottom_board, :tongs, :door] { served.use(fixture) }
-  abandoned.wait(701)
+  served.serve_order()
+  abandoned.let_guest_leave()
   games + [rejected, served, abandoned]
 }
 
@@ -304,7 +246,7 @@ test "a digit chooses a night on a briefing or a result page, and does nothing e
     can_choose = original.app.page is :briefing | :served | :guest_left
     for digit in 0..=9 {
       var game = copy original
-      expect game.screen().contains("1-6 choose a night") == can_choose
+      expect game.shows("1-6 choose a night") == can_choose
       game.press("{digit}")
       if can_choose and Night.all.get(digit - 1) is some(night) {
         expect game.app.page is :briefing and game.screen().lines()[0].contains(night.title)
@@ -318,7 +260,7 @@ test "a digit chooses a night on a briefing or a result page, and does nothing e
 }
 
 test "after a look at several briefings, Tuesday is still the first try at it" {
-  var game = Game { app: App.new(7), session: ui.Session.new((80, 24)) }, glowed = List<Text>()
+  var game = Game.new(seed: 7), glowed = List<Text>()
   game.press("\r32622\r")
   while glowed.size < 4 {
     game.wait(1)
@@ -332,17 +274,17 @@ test "after a look at several briefings, Tuesday is still the first try at it" {
 }
 
 test "a pause stops the clock, and hides the kitchen" {
-  var game = Game.new()
+  var game = Game.new().cooking(:monday)
   game.wait(10)
   game.press(each("p", "q", "?", "\x1b"))
   game.wait(50)
-  expect game.screen().contains("paused") and not game.screen().contains("Ana")
+  expect game.shows("paused") and not game.shows("Ana")
   game.press("\r")
-  expect game.app.kitchen.room.now() == 10 and game.screen().contains("∴ Ana's hands")
+  expect game.app.kitchen.room.now() == 10 and game.shows("∴ Ana's hands")
 }
 
 test "it takes two presses of Q to leave in the middle of a night" {
-  var game = Game.new()
+  var game = Game.new().cooking(:monday)
   game.press("q")
   expect not game.session.has_quit()
   game.press("q")
@@ -350,7 +292,7 @@ test "it takes two presses of Q to leave in the middle of a night" {
 }
 
 test "it takes two presses of Q to leave a replay too" {
-  var game = Game.new()
+  var game = Game.new().cooking(:monday)
   game.get_rejected()
   game.press("q")
   expect not game.session.has_quit()
@@ -359,14 +301,14 @@ test "it takes two presses of Q to leave a replay too" {
 }
 
 test "a replay can be paused, and carries on where it was" {
-  var game = Game.new()
+  var game = Game.new().cooking(:monday)
   game.get_rejected()
   game.wait(25)
   shown = game.screen()
   expect shown.contains("REJECTED")
   game.press(each("p", "q", "?", "\x1b"))
   game.wait(50)
-  expect game.screen().contains("paused")
+  expect game.shows("paused")
   game.press(each("\r", "p"))
   expect game.screen() == shown
 }
@@ -389,50 +331,8 @@ test "the game keeps drawing, whatever is pressed" {
   expect pages.size >= 4
 }
 
-// Begins with Saturday under way.
-fn Game.on_saturday(seed: Int) -> Game {
-  var game = Game { app: App.new(seed), session: ui.Session.new((80, 24)) }
-  game.press("\r6\r")
-  game
-}
-
-fn Game.shows(edit self, text: Str) -> Bool { @screen().contains(text) }
-
-// Has the attentive bot play until the moment that the order in hand is served. To save time, the
-// screen is only drawn at each key.
-fn Game.serve(edit self) {
-  number = @app.kitchen.order_number()
-  while @app.page is not :served and @app.kitchen.order_number() == number {
-    expect @app.page is :cooking
-    if @app.kitchen.room.is_free(:you) and Bot.attentive.choose(@app.kitchen) is some(command) {
-      @press(key_for(command))
-    }
-
-    @app.tick()
-  }
-}
-
-// A row of Saturday's result, as a player would read it.
-data Row { dish: Text, seconds: Int, stars: Int, washing: Text }
-
-// Reads the list of served orders, and expects the line below it to add them up.
-fn Game.read_rows(edit self) -> List<Row> {
-  var rows = List<Row>()
-  lines = @screen().lines()[12..].map(line => line.words().list().join(" "))
-  while lines[rows.size].words().list() is [number, adjective, noun, time, stars, ..] {
-    expect number == "{rows.size + 1}"
-    seconds = time.trim_suffix("s").to_int() else panic("{time} isn't a time")
-    washing = lines[rows.size].words().list()[5..].join(" ")
-    rows.push(Row { dish: "{adjective} {noun}", seconds, stars: stars.count("★"), washing })
-  }
-
-  total_stars = rows.sum(row => row.stars).with_noun("star", "stars")
-  expect lines[rows.size] == "Total {rows.sum(row => row.seconds)}s {total_stars}"
-  rows
-}
-
 test "Saturday's orders come one after another, and are listed with their own times and stars" {
-  var game = Game.on_saturday(7), expected = List<Row>()
+  var game = Game.new(seed: 7).cooking(:saturday), expected = List<DishRow>()
   game.wait(99)
   expect game.shows("The order comes in 1s")
   game.wait(1)
@@ -440,45 +340,34 @@ test "Saturday's orders come one after another, and are listed with their own ti
     (order, ordered_at) = (game.app.kitchen.order, game.app.kitchen.room.now())
     expect game.shows("Order {number} of 8") and game.shows(order.dish.title)
     expect game.shows("━ 90s") and game.shows("★★★ for {order.par}s more") and not game.shows("✓")
-    game.serve()
+    game.serve_order()
     seconds = (game.app.kitchen.room.now() - ordered_at).ceil_div(10)
     washing = words.washing(game.app.kitchen.servings()[number - 1].washes)
-    expected.push(Row { dish: order.dish.title, seconds, stars: order.stars(seconds), washing })
+    expected.push(DishRow { dish: order.dish.title, seconds, stars: order.stars(seconds), washing })
   }
 
-  expect game.read_rows() == expected
+  expect game.dish_rows() == expected
   expect game.shows("Enter start a new week   R retry   1-6 choose a night   Q quit")
 }
 
 test "Saturday's dishes come in the same sequence, however slowly or badly you play" {
-  var quick = Game.on_saturday(7), slow = Game.on_saturday(7)
+  var quick = Game.new(seed: 7).cooking(:saturday), slow = Game.new(seed: 7).cooking(:saturday)
   slow.wait(100)
-  slow.spoil_plate()
-  slow.use(:door)
+  slow.get_rejected()
   expect slow.shows("REJECTED")
   slow.press("\r")
   for _ in 0..8 {
-    quick.serve()
+    quick.serve_order()
     slow.wait(17)
-    slow.serve()
+    slow.serve_order()
   }
 
-  expect slow.read_rows().map(row => row.dish) == quick.read_rows().map(row => row.dish)
-}
-
-// Goes from towel to towel until your hands are dirty, and then cooks the next step.
-fn Game.spoil_plate(edit self) {
-  while not has_sesame(@app.kitchen.room, :hands(:you)) {
-    for towel in Kind.towel.fixtures() { @use(towel) }
-  }
-
-  step = @app.kitchen.next_step() else panic("the dish isn't finished")
-  @use(step.fixtures()[0])
+  expect slow.dish_rows().map(row => row.dish) == quick.dish_rows().map(row => row.dish)
 }
 
 test "a served dish's time and stars show for four seconds, even if Space is still held" {
-  var game = Game.on_saturday(7)
-  game.serve()
+  var game = Game.new(seed: 7).cooking(:saturday)
+  game.serve_order()
   served = game.app.kitchen.served_earlier[0]
   stars = "★".repeat(served.stars) + "☆".repeat(3 - served.stars)
   for _ in 0..40 {
@@ -491,13 +380,13 @@ test "a served dish's time and stars show for four seconds, even if Space is sti
 }
 
 test "Saturday is lost when any guest leaves, and its page lists what was served" {
-  var game = Game.on_saturday(7)
+  var game = Game.new(seed: 7).cooking(:saturday)
   count = each(0, 2, 7)
-  for _ in 0..count { game.serve() }
+  for _ in 0..count { game.serve_order() }
   game.wait(game.app.kitchen.ticks_until_order() + 900)
   expect game.app.page is :cooking
   game.wait(1)
-  expect game.shows("gone home hungry") and game.read_rows().size == count
+  expect game.shows("gone home hungry") and game.dish_rows().size == count
 
   game.press("\r")
   expect game.shows("Saturday") and game.shows("Order 1 of 8") and game.shows("and no break.")
@@ -506,17 +395,16 @@ test "Saturday is lost when any guest leaves, and its page lists what was served
 }
 
 test "Friday alone isn't a whole week, and leads on to Saturday" {
-  var game = Game { app: App.new(7), session: ui.Session.new((80, 24)) }
-  game.press("\r5\r")
-  game.serve()
+  var game = Game.new(seed: 7).cooking(:friday)
+  game.serve_order()
   expect game.shows("Enter on to Saturday") and not game.shows("week")
   game.press("\r")
   expect game.app.page is :briefing and game.app.kitchen.night == :saturday
 }
 
 test "a board that was dirtied during order 1 spoils order 2, and only that order is remade" {
-  var game = Game.on_saturday(163)
-  game.serve()
+  var game = Game.new(seed: 163).cooking(:saturday)
+  game.serve_order()
   first = copy game.app.kitchen.served_earlier[0]
   expect game.app.kitchen.room.now() == 314 and first.stars == 3
 
@@ -538,96 +426,75 @@ test "a board that was dirtied during order 1 spoils order 2, and only that orde
   game.press("\r")
   seconds_left = 90 - (game.app.kitchen.room.now() - 314) / 10
   expect game.shows("Order 2 of 8") and game.shows("take 2") and game.shows("· {seconds_left}s")
-  game.serve()
+  game.serve_order()
   expect game.shows("Order 3 of 8") and not game.shows("take") and game.shows("━ 90s")
   expect game.app.kitchen.served_earlier[0] == first
 }
 
 // Begins on Monday's briefing, with records that are kept on the fake disk.
 fn Game.with_records(is_read_only: Bool = false) -> Game {
-  app = App.new(1, RecordBook.new("state", is_read_only))
-  var game = Game { app, session: ui.Session.new((80, 24)) }
-  game.press("\r")
-  game
-}
-
-// All that the page says of the records, with " / " between its rows.
-fn Game.record_line(edit self) -> Text {
-  top_row = record_line.top_row(@app.book)
-  @screen().lines()[top_row..=layout.score_row].map(line => line.trim()).join(" / ")
+  Game.new(book: RecordBook.new("state", is_read_only)).at_briefing(:monday)
 }
 
 const not_understood = "Records aren't being kept. / state/records.json: not understood."
 const not_a_folder = "Records aren't being kept. / state: not a folder."
 
-// Starts from the briefing for the first try at Monday.
-fn Game.serve_monday_in(edit self, seconds: Int) {
-  @press("\r")
-  @walk_to(:bottom_fridge)
-  @wait(@app.kitchen.ticks_until_order())
-  for fixture in [Fixture.bottom_fridge, :bottom_board, :tongs] { @use(fixture) }
-  @walk_to(:door)
-  while @app.kitchen.seconds_waited() < seconds { @wait(1) }
-  @use(:door)
-  expect @shows("served clean in {seconds}s")
-}
-
 test "a record is saved as it's set, and lasts until it's beaten" {
   var first = Game.with_records()
-  expect first.record_line() == "No record yet."
-  first.serve_monday_in(14)
-  expect first.record_line() == "New record: 14s!"
+  expect first.record_text() == "No record yet."
+  first.win_night(seconds: 14)
+  expect first.record_text() == "New record: 14s!"
 
   for (seconds, line) in [(14, "Record: 14s."), (20, "Record: 14s."), (12, "New record: 12s!")] {
     var later = Game.with_records()
-    expect later.record_line() == "Record: 14s."
-    later.serve_monday_in(seconds)
-    expect later.record_line() == line
+    expect later.record_text() == "Record: 14s."
+    later.win_night(seconds: seconds)
+    expect later.record_text() == line
   }
 
   first.press("r")
-  expect first.record_line() == "Record: 12s."
+  expect first.record_text() == "Record: 12s."
 }
 
 test "a run with a seed shows the record, sets none, and says so" {
   var fair = Game.with_records()
-  fair.serve_monday_in(14)
+  fair.win_night(seconds: 14)
   var seeded = Game.with_records(is_read_only: true)
-  expect seeded.record_line() == "Record: 14s.  --seed sets no records."
-  seeded.serve_monday_in(12)
-  expect seeded.record_line() == "Record: 14s.  --seed sets no records."
+  expect seeded.record_text() == "Record: 14s.  --seed sets no records."
+  seeded.win_night(seconds: 12)
+  expect seeded.record_text() == "Record: 14s.  --seed sets no records."
 }
 
 test "two games that are open at once keep the best of both" {
   var first = Game.with_records(), second = Game.with_records()
-  first.serve_monday_in(12)
-  second.serve_monday_in(14)
-  expect second.record_line() == "Record: 12s."
+  first.win_night(seconds: 12)
+  second.win_night(seconds: 14)
+  expect second.record_text() == "Record: 12s."
   second.press("\r\r")
-  second.serve()
+  second.serve_order()
 
   var third = Game.with_records()
-  expect third.record_line() == "Record: 12s."
+  expect third.record_text() == "Record: 12s."
   third.press("2")
-  expect third.record_line() == "Record: {second.app.kitchen.seconds_waited()}s."
+  expect third.record_text() == "Record: {second.app.kitchen.seconds_waited()}s."
 }
 
 test "Saturday's record is its page's totals, which a lost night and a new week leave alone" {
   var game = Game.with_records()
   game.press("6\r")
-  for _ in 0..2 { game.serve() }
-  game.wait(901)
-  expect game.app.page is :guest_left and game.record_line() == "No record yet."
+  for _ in 0..2 { game.serve_order() }
+  game.let_guest_leave()
+  expect game.record_text() == "No record yet."
 
   game.press("\r\r")
-  for _ in 0..8 { game.serve() }
-  rows = game.read_rows()
+  for _ in 0..8 { game.serve_order() }
+  rows = game.dish_rows()
   record = "{rows.sum(row => row.stars)} stars in {rows.sum(row => row.seconds)}s"
-  expect game.record_line() == "New record: {record}!"
+  expect game.record_text() == "New record: {record}!"
   game.press("\r")
-  expect game.shows("Monday") and game.record_line() == "No record yet."
+  expect game.shows("Monday") and game.record_text() == "No record yet."
   game.press("6")
-  expect game.record_line() == "Record: {record}."
+  expect game.record_text() == "Record: {record}."
 }
 
 test "the game plays on over records that it can't understand, and leaves them as they are" {
@@ -635,9 +502,9 @@ test "the game plays on over records that it can't understand, and leaves them a
   noise = List.filled_by(64, _ => u8(rng.below(256)))
   Fs.write_file("state/records.json", noise)
   var game = Game.with_records()
-  expect game.record_line() == not_understood
-  game.serve_monday_in(14)
-  expect game.record_line() == "Not saved yet: 14s.  {not_understood}"
+  expect game.record_text() == not_understood
+  game.win_night(seconds: 14)
+  expect game.record_text() == "Not saved yet: 14s.  {not_understood}"
   game.press("\r")
   expect game.shows("Tuesday") and Fs.files["state/records.json"] == noise
 }
@@ -645,10 +512,10 @@ test "the game plays on over records that it can't understand, and leaves them a
 test "the game plays on if the folder for records can't be made" {
   var game = Game.with_records()
   Fs.write_file("state", "a file")
-  game.serve_monday_in(14)
-  expect game.record_line() == "Not saved yet: 14s.  {not_a_folder}"
+  game.win_night(seconds: 14)
+  expect game.record_text() == "Not saved yet: 14s.  {not_a_folder}"
   game.press("\r")
-  expect game.shows("Tuesday") and game.record_line() == not_a_folder
+  expect game.shows("Tuesday") and game.record_text() == not_a_folder
 }
 
 test "the first briefing warns of a file, or a link to nothing, in the folder's place" {
@@ -659,11 +526,11 @@ test "the first briefing warns of a file, or a link to nothing, in the folder's 
   }
 
   var game = Game.with_records()
-  expect game.record_line() == not_a_folder
+  expect game.record_text() == not_a_folder
 
   io.remove("state")
   game.press("2")
-  expect game.record_line() == "No record yet." and not io.exists("state")
+  expect game.record_text() == "No record yet." and not io.exists("state")
 }
 
 test "the warning about empty records gives their path, and says that they aren't understood" {
@@ -682,38 +549,21 @@ fn Game.with_unsaved_monday() -> Game {
   Fs.write_file("state/records.json", monday_in(59))
   var game = Game.with_records()
   Fs.write_file("state/records.json", `{`)
-  game.serve_monday_in(12)
+  game.win_night(seconds: 12)
   game
 }
 
 test "a best time that can't be saved is held, and saved once the records are back" {
   var game = Game.with_unsaved_monday()
-  result_line = game.record_line()
+  result_line = game.record_text()
   expect Fs.files["state/records.json"] == `{`.bytes
 
   Fs.write_file("state/records.json", monday_in(59))
   game.press("r")
-  expect game.record_line() == "Record: 12s."
+  expect game.record_text() == "Record: 12s."
   expect result_line == "Record: 59s.  Not saved yet: 12s.  {not_understood}"
   var later = Game.with_records()
-  expect later.record_line() == "Record: 12s."
-}
-
-// Has the attentive bot cook the order in hand, and dawdle at the door to serve it in `seconds`.
-fn Game.serve_in(edit self, seconds: Int) {
-  while @app.kitchen.next_step() is not none {
-    expect @app.page is :cooking
-    if @app.kitchen.room.is_free(:you) and Bot.attentive.choose(@app.kitchen) is some(command) {
-      @press(key_for(command))
-    }
-
-    @app.tick()
-  }
-
-  @hurry_to(:door)
-  while @app.kitchen.seconds_waited() < seconds { @app.tick() }
-  @serve()
-  expect @shows(" {seconds}s  ★")
+  expect later.record_text() == "Record: 12s."
 }
 
 test "each night's best is held, and Q tries once more to save them" {
@@ -721,13 +571,13 @@ test "each night's best is held, and Q tries once more to save them" {
   var game = Game.with_records()
   for (digit, seconds) in [(1, 14), (1, 12), (1, 13), (2, 20)] {
     game.press("{digit}\r")
-    game.serve_in(seconds)
+    game.serve_order(seconds: seconds)
   }
 
   game.press("3")
-  expect game.record_line() == not_understood
+  expect game.record_text() == not_understood
   game.press("1")
-  expect game.record_line() == "Not saved yet: 12s.  {not_understood}"
+  expect game.record_text() == "Not saved yet: 12s.  {not_understood}"
   expect Fs.files["state/records.json"].is_empty()
 
   is_removed = each(true, false)
@@ -737,9 +587,9 @@ test "each night's best is held, and Q tries once more to save them" {
 
   var later = Game.with_records()
   if is_removed {
-    expect later.record_line() == "Record: 12s."
+    expect later.record_text() == "Record: 12s."
     later.press("2")
-    expect later.record_line() == "Record: 20s."
+    expect later.record_text() == "Record: 20s."
   } else {
     expect Fs.files["state/records.json"].is_empty()
   }
@@ -751,7 +601,7 @@ test "a held result is dropped if what's saved by then is as good" {
   Fs.write_file("state/records.json", monday_in(seconds))
   Fs.free_bytes = each(0, 1_000_000)
   game.press("r")
-  expect game.record_line() == "Record: {seconds}s." and game.app.book.held.is_empty()
+  expect game.record_text() == "Record: {seconds}s." and game.app.book.held.is_empty()
 }
 
 test "a held result is saved before a new one is judged" {
@@ -759,31 +609,31 @@ test "a held result is saved before a new one is judged" {
   game.press("r\r")
   Fs.write_file("state/records.json", monday_in(59))
   (seconds, line) = each((12, "Record: 12s."), (14, "Record: 12s."), (11, "New record: 11s!"))
-  game.serve_in(seconds)
-  expect game.record_line() == line
+  game.serve_order(seconds: seconds)
+  expect game.record_text() == line
 }
 
 test "a held result is saved when a lost night's page opens" {
   var game = Game.with_unsaved_monday()
   game.press("r\r")
   Fs.write_file("state/records.json", monday_in(59))
-  while game.app.page is :cooking { game.app.tick() }
-  expect game.app.page is :guest_left and game.record_line() == "Record: 12s."
+  game.let_guest_leave()
+  expect game.record_text() == "Record: 12s."
 }
 
 test "a result that doesn't beat the records last read isn't held" {
   Fs.write_file("state/records.json", monday_in(12))
   var game = Game.with_records()
   Fs.write_file("state/records.json", `{`)
-  game.serve_monday_in(each(12, 14))
-  expect game.record_line() == "Record: 12s.  {not_understood}"
+  game.win_night(seconds: each(12, 14))
+  expect game.record_text() == "Record: 12s.  {not_understood}"
 }
 
 test "a run with a seed gives the reason and the path, and holds nothing" {
   Fs.write_file("state/records.json", "")
   var game = Game.with_records(is_read_only: true)
-  game.serve_monday_in(12)
-  expect game.record_line() == "--seed sets no records.  {not_understood}"
+  game.win_night(seconds: 12)
+  expect game.record_text() == "--seed sets no records.  {not_understood}"
 
   io.remove("state/records.json")
   changes = Fs.changes_tried
@@ -794,14 +644,13 @@ test "a run with a seed gives the reason and the path, and holds nothing" {
 test "Saturday's page has room for its rows, its record, a held result and a long path" {
   var book = RecordBook.new(system.any_path("/{"x".repeat(133)}/one-clean-plate"))
   expect book.submit(:saturday, Score { stars: 20, seconds: 230 })
-  var game = Game { app: App.new(10, book), session: ui.Session.new((80, 24)) }
-  game.press("\r6\r")
+  var game = Game.new(seed: 10, book: book).cooking(:saturday)
   Fs.free_bytes = 0
-  for _ in 0..7 { game.serve() }
-  game.serve_in(240 - game.app.kitchen.served_earlier.sum(serving => serving.seconds))
+  for _ in 0..7 { game.serve_order() }
+  game.serve_order(seconds: 240 - game.app.kitchen.served_earlier.sum(serving => serving.seconds))
 
-  expect game.read_rows().size == 8 and game.shows("Total")
-  expect game.screen().lines()[21..].map(line => line.trim()) == [
+  expect game.dish_rows().size == 8 and game.shows("Total")
+  expect game.lines()[21..] == [
     "Record: 20 stars in 230s.  Not saved yet: 21 stars in 240s.",
     "Records aren't being kept.  …xxx/one-clean-plate/records.json: can't be saved.",
     "Enter start a new week   R retry   1-6 choose a night   Q quit",
@@ -814,102 +663,63 @@ test "the longest line about records fits the screen" {
   var game = Game.with_records(is_read_only: true)
   Fs.write_file("state/records.json", "")
   game.press("6")
-  expect game.record_line()
+  expect game.record_text()
     == "Record: 20 stars in 230s.  --seed sets no records.  {not_understood}"
 }
 
-// Begins with seed 7's first try at a night under way.
-fn Game.on_night(digit: Int) -> Game {
-  var game = Game { app: App.new(7), session: ui.Session.new((80, 24)) }
-  game.press("\r{digit}\r")
-  game
-}
-
-fn Game.scrub(edit self, goal: Fixture) {
-  @walk_to(goal)
-  @press("e")
-  @wait(41)
-}
-
-// Gets to a fixture as quickly as it can without running into anyone.
-fn Game.hurry_to(edit self, goal: Fixture) {
-  while not @tile().is_at(goal) or not @app.kitchen.room.is_free(:you) {
-    expect @app.page is :cooking
-    if @app.kitchen.room.is_free(:you) and go_and_use(@app.kitchen, goal) is some(command) {
-      @press(key_for(command))
-    }
-
-    @app.tick()
-  }
-}
-
-// Cooks at these stations with no washing, and shows the chef, in no less than `seconds`.
-fn Game.serve_by(edit self, route: [Fixture], seconds: Int = 0) {
-  for station in route {
-    @hurry_to(station)
-    @wait(max(@app.kitchen.ticks_until_order(), @app.kitchen.wet_ticks_left()))
-    @press(" ")
-    @wait(16)
-  }
-
-  @hurry_to(:door)
-  while @app.kitchen.seconds_waited() < seconds { @wait(1) }
-  @use(:door)
-}
-
 test "a dish that's served with no wash says so, beside its time and stars" {
-  var game = Game.on_night(1)
-  game.serve_by([:bottom_fridge, :bottom_board, :tongs], seconds: 12)
+  var game = Game.new(seed: 7).cooking(:monday)
+  game.follow_route(salad_route, seconds: 12)
   expect game.shows("Garden salad, served clean in 12s  ★★★  No washing")
 }
 
 test "a wash before the order counts, costs no stars, and isn't carried into the next try" {
-  var game = Game.on_night(1)
+  var game = Game.new(seed: 7).cooking(:monday)
   game.use(:bottom_sink)
   expect game.app.kitchen.ticks_until_order() > 0
-  game.serve_by([:bottom_fridge, :bottom_board, :tongs], seconds: 10)
+  game.follow_route(salad_route, seconds: 10)
   expect game.shows("served clean in 10s  ★★★  Needless washes: 1 of 1")
   game.press("r\r")
-  game.serve()
+  game.serve_order()
   expect game.shows("No washing")
 }
 
 test "the second scrub of a board is needless, whichever board is then used" {
-  var game = Game.on_night(2)
+  var game = Game.new(seed: 7).cooking(:tuesday)
   while not has_sesame(game.app.kitchen.room, :fixture(:bottom_board)) { game.wait(1) }
   game.wait(30)
   for _ in 0..2 { game.scrub(:bottom_board) }
-  game.serve_by([:bottom_fridge, each(Fixture.bottom_board, :top_board), :bottom_pan, :ladle])
+  game.follow_route([:bottom_fridge, each(Fixture.bottom_board, :top_board), :bottom_pan, :ladle])
   expect game.shows("Needless washes: 1 of 2")
 }
 
 test "washing off what a towel gave you is needed, and drying isn't a wash" {
-  var game = Game.on_night(2)
+  var game = Game.new(seed: 7).cooking(:tuesday)
   while not has_sesame(game.app.kitchen.room, :fixture(:top_towel)) { game.wait(1) }
   for fixture in [Fixture.top_towel, :top_sink, :bottom_towel] { game.use(fixture) }
-  game.serve()
+  game.serve_order()
   expect game.shows("Needless washes: 0 of 1")
 }
 
 test "a dish has the washes of every take, but not the remade plate's" {
-  var game = Game.on_night(1)
+  var game = Game.new(seed: 7).cooking(:monday)
   game.scrub(:bottom_pan)
-  game.serve_by([:bottom_fridge, :top_board])
+  game.follow_route([:bottom_fridge, :top_board])
   expect game.shows("REJECTED") and has_sesame(game.app.kitchen.room, :hands(:you))
   game.press("\r")
   game.use(:bottom_sink)
-  game.serve_by([:top_fridge, :bottom_board, :tongs])
+  game.follow_route([:top_fridge, :bottom_board, :tongs])
   expect game.shows("Needless washes: 1 of 2")
 }
 
 test "a refused scrub isn't a wash, and nor is anyone else's" {
-  var game = Game.on_night(4)
+  var game = Game.new(seed: 7).cooking(:thursday)
   game.walk_to(:bottom_sink)
   game.press("e")
   game.wait(1)
   expect game.shows("That can't be scrubbed.")
   game.wait(380)  // By now, Gus has scrubbed a clean way through.
-  game.serve_by([:bottom_board, :top_fridge, :bottom_pan, :ladle, :bottom_board, :tongs])
+  game.follow_route([:bottom_board, :top_fridge, :bottom_pan, :ladle, :bottom_board, :tongs])
   log = game.app.kitchen.room.traces.log
   expect log.any(event => event.action is :wash(:fixture(_)))
   expect log.any(event => event.action is :wash(:hands(_)))
@@ -917,12 +727,12 @@ test "a refused scrub isn't a wash, and nor is anyone else's" {
 }
 
 test "a dish that's never served gets no count, and leaves none for the next try" {
-  var game = Game.on_night(1)
+  var game = Game.new(seed: 7).cooking(:monday)
   for _ in 0..2 { game.use(:bottom_sink) }
-  game.wait(701)
+  game.let_guest_leave()
   expect game.shows("gone home hungry") and not game.shows("wash")
   game.press("\r\r")
-  game.serve()
+  game.serve_order()
   expect game.shows("No washing")
 }
 
@@ -931,31 +741,31 @@ test "washes play no part in a record, and aren't saved with it" {
   var game = Game.with_records()
   game.press("\r")
   game.use(:bottom_sink)
-  game.serve_by([:bottom_fridge, :bottom_board, :tongs], seconds: 12)
-  expect game.shows("Needless washes: 1 of 1") and game.record_line() == "New record: 12s!"
+  game.follow_route(salad_route, seconds: 12)
+  expect game.shows("Needless washes: 1 of 1") and game.record_text() == "New record: 12s!"
   game.press("r\r")
-  game.serve_by([:bottom_fridge, :bottom_board, :tongs], seconds: 12)
-  expect game.shows("in 12s  ★★★  No washing") and game.record_line() == "Record: 12s."
+  game.follow_route(salad_route, seconds: 12)
+  expect game.shows("in 12s  ★★★  No washing") and game.record_text() == "Record: 12s."
   expect Fs.files["state/records.json"] == `{"best":[["monday",{"stars":3,"seconds":12}]]}`.bytes
 }
 
 test "the longest dish fits the screen, with a count of two digits" {
-  var game = Game.on_night(5)
+  var game = Game.new(seed: 7).cooking(:friday)
   for _ in 0..10 { game.use(:bottom_sink) }
-  game.serve()
+  game.serve_order()
   serving = game.app.kitchen.serving()
   expect serving.washes.needless >= 10
-    and game.screen().lines()[8].trim()
+    and game.lines()[8]
       == "Birthday banquet, served clean in {serving.seconds}s  ★☆☆  Needless washes: "
         + "{serving.washes.needless} of {serving.washes.total}"
 }
 
 test "each of Saturday's dishes has its own count, which waits for the result page" {
-  var game = Game.on_saturday(6)
+  var game = Game.new(seed: 6).cooking(:saturday)
   counts: List<Text> = ["Needless washes: 2 of 5", "No washing", "Needless washes: 0 of 2"]
   for _ in 0..2 { game.use(:bottom_sink) }
   for count in counts {
-    game.serve()
+    game.serve_order()
     expect game.shows("served clean") and not game.shows("Needless")
     expect game.shows("No washing") == (count == "No washing")
   }
@@ -963,20 +773,20 @@ test "each of Saturday's dishes has its own count, which waits for the result pa
   is_won = each(true, false)
   game.use(:bottom_sink)
   if is_won {
-    for _ in 0..5 { game.serve() }
+    for _ in 0..5 { game.serve_order() }
   } else {
-    while game.app.page is :cooking { game.app.tick() }
+    game.let_guest_leave()
   }
 
-  rows = game.read_rows()
+  rows = game.dish_rows()
   expect rows.size == (if is_won { 8 } else { 3 }) and rows[..3].map(row => row.washing) == counts
 }
 
 test "a Saturday row fits the screen, with a count of two digits" {
-  var game = Game.on_saturday(7)
+  var game = Game.new(seed: 7).cooking(:saturday)
   game.hurry_to(:bottom_sink)
   for _ in 0..30 { game.use(:bottom_sink) }
-  game.serve()
-  while game.app.page is :cooking { game.app.tick() }
+  game.serve_order()
+  game.let_guest_leave()
   expect game.shows("1  Tomato soup      81s  ★☆☆     Needless washes: 30 of 32")
 }

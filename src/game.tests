@@ -1,0 +1,219 @@
+// The one way for a test to play the whole game. It types keys and reads the screen, with no
+// terminal. To play a bare kitchen, see play.tests.
+import extra/term_ui as ui
+import ./app { App }
+import ./bots { Bot, go_and_use }
+import ./floor { Fixture, Kind, Tile, step_toward }
+import ./kitchen { Command }
+import ./layout
+import ./nights { Night }
+import ./play { has_sesame, key_for }
+import ./record_book { RecordBook }
+import ./record_line
+import ./view
+
+// These stations make a clean salad in the first try at Monday, if the seed is 1 or 7.
+pub const salad_route: [Fixture; 3] = [:bottom_fridge, :bottom_board, :tongs]
+
+pub type Game { pub readonly app: App, pub readonly session: ui.Session }
+
+// --- Starting, as in `Game.new(seed: 7).cooking(:saturday)` ---
+
+// Begins on the welcome page.
+pub fn Game.new(
+  seed: Int = 1,
+  take book: RecordBook = RecordBook.new(none),
+  size: (Int, Int) = (80, 24),
+) -> Game {
+  Game { app: App.new(seed, book), session: ui.Session.new(size) }
+}
+
+// Goes from the welcome page to a night's briefing.
+pub fn Game.at_briefing(take self, night: Night) -> Game {
+  @press("\r")
+  if night is not :monday { @press("{Int(night) + 1}") }
+  self
+}
+
+// Goes from the welcome page to the first moment of a night.
+pub fn Game.cooking(take self, night: Night) -> Game {
+  var game = @at_briefing(night)
+  game.press("\r")
+  game
+}
+
+// --- Keys and time ---
+
+pub fn Game.press(edit self, keys: Str) {
+  @session.send_keys(keys)
+  _ = @screen()
+}
+
+pub fn Game.resize(edit self, size: (Int, Int)) {
+  @session.resize(size)
+  _ = @screen()
+}
+
+// Lets the view's own timer run, and draws every tick.
+pub fn Game.wait(edit self, ticks: Int) {
+  for _ in 0..ticks { @advance(100ms) }
+}
+
+// Unlike `wait`, this can stop between two ticks.
+pub fn Game.wait_hundredths(edit self, count: Int) {
+  for _ in 0..count { @advance(10ms) }
+}
+
+fn Game.advance(edit self, time: Duration) {
+  @session.advance(time)
+  _ = @screen()
+}
+
+// Runs a tick without the view. That's much quicker than `wait`, since nothing is drawn.
+pub fn Game.tick(edit self) { @app.tick() }
+
+// --- Looking ---
+
+pub fn Game.screen(edit self) -> Text {
+  @session.render((edit provider) => with ui.View = edit provider { view.show(edit @app) }).text()
+}
+
+pub fn Game.shows(edit self, text: Str) -> Bool { @screen().contains(text) }
+
+// The screen's rows, without their margins.
+pub fn Game.lines(edit self) -> List<Text> { @screen().lines().map(line => line.trim()) }
+
+// All that the page says of the records, with " / " between its rows.
+pub fn Game.record_text(edit self) -> Text {
+  top_row = record_line.top_row(@app.book)
+  @lines()[top_row..=layout.score_row].join(" / ")
+}
+
+// A row of Saturday's result, as a player would read it.
+pub data DishRow { dish: Text, seconds: Int, stars: Int, washing: Text }
+
+// Reads the list of served orders, and expects the line below it to add them up.
+pub fn Game.dish_rows(edit self) -> List<DishRow> {
+  var rows = List<DishRow>()
+  lines = @lines()[12..].map(line => line.words().list().join(" "))
+  while lines[rows.size].words().list() is [number, adjective, noun, time, stars, ..] {
+    expect number == "{rows.size + 1}"
+    seconds = time.trim_suffix("s").to_int() else panic("{time} isn't a time")
+    washing = lines[rows.size].words().list()[5..].join(" ")
+    rows.push(DishRow { dish: "{adjective} {noun}", seconds, stars: stars.count("★"), washing })
+  }
+
+  total_stars = rows.sum(row => row.stars).with_noun("star", "stars")
+  expect lines[rows.size] == "Total {rows.sum(row => row.seconds)}s {total_stars}"
+  rows
+}
+
+pub fn Game.tile(self) -> Tile { @app.kitchen.room.bodies[:you].tile }
+
+fn Game.is_free(self) -> Bool { @app.kitchen.room.is_free(:you) }
+
+// --- Playing by hand ---
+
+// Gives one command, and ticks until it's been carried out.
+fn Game.perform(edit self, command: Command) {
+  @press(key_for(command))
+  @tick()
+  while @app.page is :cooking and not @is_free() { @tick() }
+}
+
+// Strolls straight to a fixture, whoever is in the way.
+pub fn Game.walk_to(edit self, goal: Fixture) {
+  while step_toward(@tile(), goal) is some(direction) {
+    @press(key_for(:walk(direction)))
+    @wait(3)
+  }
+}
+
+// Gets to a fixture as quickly as it can without running into anyone.
+pub fn Game.hurry_to(edit self, goal: Fixture) {
+  while not @tile().is_at(goal) or not @is_free() {
+    expect @app.page is :cooking
+    if @is_free() and go_and_use(@app.kitchen, goal) is some(step) {
+      @perform(step)
+    } else {
+      @tick()
+    }
+  }
+}
+
+pub fn Game.use(edit self, goal: Fixture) {
+  @walk_to(goal)
+  @press(" ")
+  @wait(if goal is :door { 1 } else { 22 })
+}
+
+pub fn Game.scrub(edit self, goal: Fixture) {
+  @walk_to(goal)
+  @press("e")
+  @wait(41)
+}
+
+// Cooks at just these stations, dirty or not, and shows the chef, in no less than `seconds`.
+pub fn Game.follow_route(edit self, route: [Fixture], seconds: Int = 0) {
+  for station in route {
+    @hurry_to(station)
+    @wait(max(@app.kitchen.ticks_until_order(), @app.kitchen.wet_ticks_left()))
+    @press(" ")
+    @wait(16)
+  }
+
+  @hurry_to(:door)
+  while @app.kitchen.seconds_waited() < seconds { @wait(1) }
+  @use(:door)
+}
+
+// --- Getting to an outcome, when it doesn't matter how ---
+
+// Has a bot serve the order in hand. With `seconds`, it dawdles at the door to take just that long.
+pub fn Game.serve_order(edit self, bot: Bot = :attentive, seconds: Int? = none) {
+  @let_bot_play(bot, seconds else 0)
+  expect @app.page is :cooking | :served
+  if seconds is some(wanted) { expect @shows("served clean") and @shows(" {wanted}s  ★") }
+}
+
+// Starts from a briefing, and serves each of the night's orders in that way.
+pub fn Game.win_night(edit self, bot: Bot = :attentive, seconds: Int? = none) {
+  expect @app.page is :briefing
+  @press("\r")
+  while @app.page is :cooking { @serve_order(bot, seconds) }
+}
+
+// Presses nothing for the rest of a night that's under way.
+pub fn Game.let_guest_leave(edit self) {
+  while @app.page is :cooking { @tick() }
+  expect @app.page is :guest_left
+}
+
+// Goes from towel to towel until your hands are dirty, and then cooks and shows the chef.
+pub fn Game.get_rejected(edit self) {
+  while not has_sesame(@app.kitchen.room, :hands(:you)) {
+    for towel in Kind.towel.fixtures() {
+      @hurry_to(towel)
+      @perform(:use)
+    }
+  }
+
+  @let_bot_play(:careless)
+  expect @app.page is :replay(_)
+}
+
+// Plays until the order in hand is served or rejected, or the guest leaves. The plate isn't shown
+// before the guest has waited `seconds`.
+fn Game.let_bot_play(edit self, bot: Bot, seconds: Int = 0) {
+  number = @app.kitchen.order_number()
+  while @app.page is :cooking and @app.kitchen.order_number() == number {
+    is_early = @app.kitchen.seconds_waited() < seconds
+      and @app.kitchen.next_step() is none
+      and @tile().is_at(:door)
+    if @is_free() and not is_early and bot.choose(@app.kitchen) is some(command) {
+      @perform(command)
+    } else {
+      @tick()
+    }
+  }
+}

@@ -1,13 +1,13 @@
 // The one way for a test to play the whole game. It types keys and reads the screen, with no
 // terminal. To play a bare kitchen, see play.tests.
 import extra/term_ui as ui
-import ./app { App }
+import ./app { App, Input }
 import ./bots { Bot, go_and_use }
 import ./floor { Fixture, Kind, Tile, step_toward }
 import ./kitchen { Command }
 import ./layout
 import ./nights { Night }
-import ./play { has_sesame, key_for }
+import ./play { has_sesame }
 import ./record_book { RecordBook }
 import ./record_line
 import ./view
@@ -15,7 +15,14 @@ import ./view
 // These stations make a clean salad in the first try at Monday, if the seed is 1 or 7.
 pub const salad_route: [Fixture; 3] = [:bottom_fridge, :bottom_board, :tongs]
 
-pub type Game { pub readonly app: App, pub readonly session: ui.Session }
+// `typed` has every key so far with its `time`, so that main.tests can give main the same ones.
+pub type Game {
+  pub readonly app: App,
+  pub readonly session: ui.Session,
+  pub readonly time: Duration = 0s,
+  pub readonly typed: List<(Duration, Text)> = [],
+  skips_view: Bool = false,
+}
 
 // --- Starting, as in `Game.new(seed: 7).cooking(:saturday)` ---
 
@@ -28,25 +35,52 @@ pub fn Game.new(
   Game { app: App.new(seed, book), session: ui.Session.new(size) }
 }
 
+// Has `handle` and `wait` go straight to the app, for a long test that seldom looks at the screen.
+pub fn Game.skipping_view(take self) -> Game { Game { ..self, skips_view: true } }
+
 // Goes from the welcome page to a night's briefing.
 pub fn Game.at_briefing(take self, night: Night) -> Game {
-  @press("\r")
-  if night is not :monday { @press("{Int(night) + 1}") }
+  @handle(:confirm)
+  if night is not :monday { @handle(:choose(night)) }
   self
 }
 
 // Goes from the welcome page to the first moment of a night.
 pub fn Game.cooking(take self, night: Night) -> Game {
   var game = @at_briefing(night)
-  game.press("\r")
+  game.handle(:confirm)
   game
 }
 
 // --- Keys and time ---
 
 pub fn Game.press(edit self, keys: Str) {
+  @typed.push((@time, keys))
   @session.send_keys(keys)
   _ = @screen()
+}
+
+// Presses the key for an input.
+pub fn Game.handle(edit self, input: Input) {
+  if not @skips_view { return @press(key_for(input)) }
+  @typed.push((@time, key_for(input)))
+  @app.handle(input)
+}
+
+fn key_for(input: Input) -> Text {
+  match input {
+    :play(:walk(:left)) => "a"
+    :play(:walk(:right)) => "d"
+    :play(:walk(:up)) => "w"
+    :play(:walk(:down)) => "s"
+    :play(:use) => " "
+    :play(:scrub) => "e"
+    :choose(night) => "{Int(night) + 1}"
+    :confirm => "\r"
+    :pause => "p"
+    :retry => "r"
+    :quit => "q"
+  }
 }
 
 pub fn Game.resize(edit self, size: (Int, Int)) {
@@ -56,7 +90,9 @@ pub fn Game.resize(edit self, size: (Int, Int)) {
 
 // Lets the view's own timer run, and draws every tick.
 pub fn Game.wait(edit self, ticks: Int) {
-  for _ in 0..ticks { @advance(100ms) }
+  for _ in 0..ticks {
+    if @skips_view { @tick() } else { @advance(100ms) }
+  }
 }
 
 // Unlike `wait`, this can stop between two ticks.
@@ -65,12 +101,16 @@ pub fn Game.wait_hundredths(edit self, count: Int) {
 }
 
 fn Game.advance(edit self, time: Duration) {
+  @time += time
   @session.advance(time)
   _ = @screen()
 }
 
 // Runs a tick without the view. That's much quicker than `wait`, since nothing is drawn.
-pub fn Game.tick(edit self) { @app.tick() }
+pub fn Game.tick(edit self) {
+  @time += 100ms
+  @app.tick()
+}
 
 // --- Looking ---
 
@@ -116,7 +156,7 @@ fn Game.is_free(self) -> Bool { @app.kitchen.room.is_free(:you) }
 
 // Gives one command, and ticks until it's been carried out.
 fn Game.perform(edit self, command: Command) {
-  @press(key_for(command))
+  @handle(:play(command))
   @tick()
   while @app.page is :cooking and not @is_free() { @tick() }
 }
@@ -124,7 +164,7 @@ fn Game.perform(edit self, command: Command) {
 // Strolls straight to a fixture, whoever is in the way.
 pub fn Game.walk_to(edit self, goal: Fixture) {
   while step_toward(@tile(), goal) is some(direction) {
-    @press(key_for(:walk(direction)))
+    @handle(:play(:walk(direction)))
     @wait(3)
   }
 }
@@ -143,13 +183,13 @@ pub fn Game.hurry_to(edit self, goal: Fixture) {
 
 pub fn Game.use(edit self, goal: Fixture) {
   @walk_to(goal)
-  @press(" ")
+  @handle(:play(:use))
   @wait(if goal is :door { 1 } else { 22 })
 }
 
 pub fn Game.scrub(edit self, goal: Fixture) {
   @walk_to(goal)
-  @press("e")
+  @handle(:play(:scrub))
   @wait(41)
 }
 
@@ -158,7 +198,7 @@ pub fn Game.follow_route(edit self, route: [Fixture], seconds: Int = 0) {
   for station in route {
     @hurry_to(station)
     @wait(max(@app.kitchen.ticks_until_order(), @app.kitchen.wet_ticks_left()))
-    @press(" ")
+    @handle(:play(:use))
     @wait(16)
   }
 
@@ -179,7 +219,7 @@ pub fn Game.serve_order(edit self, bot: Bot = :attentive, seconds: Int? = none) 
 // Starts from a briefing, and serves each of the night's orders in that way.
 pub fn Game.win_night(edit self, bot: Bot = :attentive, seconds: Int? = none) {
   expect @app.page is :briefing
-  @press("\r")
+  @handle(:confirm)
   while @app.page is :cooking { @serve_order(bot, seconds) }
 }
 

@@ -2,12 +2,8 @@
 import sockets { FakeSignals }
 import system { FakeDisk, FakeEnv, FakeLog, FakeStdin, FakeStdout }
 import unix { FakeTerminal }
-import ./app { Input }
-import ./bots { Bot }
-import ./floor { Fixture, Kind, step_toward }
-import ./kitchen { Command }
+import ./game { Game }
 import ./nights { Night }
-import ./play { has_sesame, key_for }
 
 with Env = FakeEnv.new(),
   Fs, Disk, FileInfo, FileControl = FakeDisk.new(),
@@ -114,58 +110,25 @@ test "--seed sets no records" {
   expect Stdout.out.contains("--seed sets no records") and Fs.files.is_empty()
 }
 
-// Plays a try with seed 7 in advance, and queues the same keys at the same moments for main.
-type Rehearsal { app: App, time: Duration }
-
-fn Rehearsal.new(night: Night) -> Rehearsal {
+// Begins a try with seed 7. A test plays it in advance, and then has `run_main` repeat it.
+fn rehearse(night: Night) -> Game {
   run_as_written()
   Env.trusts_arguments = true
   Env.arguments = ["--seed", "7"]
-  Stdin.after(1s, "\r{Int(night) + 1}\r")
-  var app = App.new(7)
-  for input in [Input.confirm, :choose(night), :confirm] { app.handle(input) }
-  Rehearsal { app, time: 1050ms }  // Keys come halfway between ticks.
+  Game.new(seed: 7).skipping_view().cooking(night)
 }
 
-fn Rehearsal.tick(edit self) {
-  @app.tick()
-  @time += 100ms
+// When main gets to a moment of the rehearsal. It has a second to start, and the keys of that first
+// moment start its clock. Later ones come halfway between ticks.
+fn in_main(time: Duration) -> Duration {
+  if time == 0s { 1s } else { time + 1050ms }
 }
 
-fn Rehearsal.perform(edit self, command: Command) {
-  Stdin.after(@time, key_for(command))
-  @app.handle(:play(command))
-  @tick()
-  while not @app.kitchen.room.is_free(:you) and @app.page is :cooking { @tick() }
-}
-
-fn Rehearsal.use(edit self, goal: Fixture) {
-  while step_toward(@app.kitchen.room.bodies[:you].tile, goal) is some(direction) {
-    @perform(:walk(direction))
-  }
-
-  @perform(:use)
-}
-
-// Has the bot play until the order in hand is served or rejected, in no less than `seconds`.
-fn Rehearsal.cook(edit self, bot: Bot, seconds: Int = 0) {
-  number = @app.kitchen.order_number()
-  while @app.page is :cooking and @app.kitchen.order_number() == number {
-    is_early = @app.kitchen.next_step() is none
-      and @app.kitchen.room.bodies[:you].tile.is_at(:door)
-      and @app.kitchen.seconds_waited() < seconds
-    if not is_early and bot.choose(@app.kitchen) is some(command) {
-      @perform(command)
-    } else {
-      @tick()
-    }
-  }
-}
-
-// Runs main, with these keys last. Returns its status, and what it printed after leaving its
-// screen.
-fn Rehearsal.end_with(self, keys: Str) -> (u8, Text) {
-  Stdin.after(@time, keys)
+// Gives main this game's keys at the same moments, and then `last_keys`. Returns its status, and
+// what it printed after leaving its screen.
+fn Game.run_main(self, last_keys: Str) -> (u8, Text) {
+  for (time, keys) in @typed { Stdin.after(in_main(time), keys) }
+  Stdin.after(in_main(@time), last_keys)
   status = main()
   (_, some(printed)) = Stdout.out.cut_bytes("\x1b[?1049l") else panic("it never left its screen")
   expect Terminal.mode is :normal
@@ -173,74 +136,62 @@ fn Rehearsal.end_with(self, keys: Str) -> (u8, Text) {
 }
 
 test "quitting a Saturday prints the dish that was served, with its count" {
-  var rehearsal = Rehearsal.new(:saturday)
-  rehearsal.use(:bottom_sink)
-  rehearsal.cook(:careless, seconds: 12)
-  expect rehearsal.app.kitchen.order_number() == 2
-  expect rehearsal.end_with("qq")
-    == (0, "1  Tomato soup      12s  ★★★     Needless washes: 1 of 1\n")
+  var game = rehearse(:saturday)
+  game.use(:bottom_sink)
+  game.serve_order(:careless, seconds: 12)
+  expect game.app.kitchen.order_number() == 2
+  expect game.run_main("qq") == (0, "1  Tomato soup      12s  ★★★     Needless washes: 1 of 1\n")
 }
 
 // The rows of dishes on the result page, if the guest were now left to wait.
-fn Rehearsal.result_rows(self) -> Text {
-  var app = copy @app, session = ui.Session.new((80, 24))
-  if app.page is :replay(_) { app.handle(:confirm) }
-  while app.page is :cooking { app.tick() }
-  frame = session.render((edit provider) => with ui.View = edit provider { view.show(edit app) })
-  frame.text().lines().filter(line => line.contains("★")).map(line => "{line.trim()}\n").join("")
+fn Game.rows_if_lost(self) -> Text {
+  var game = copy self
+  if game.app.page is :replay(_) { game.handle(:confirm) }
+  game.let_guest_leave()
+  game.lines().filter(line => line.contains("★")).map(line => "{line}\n").join("")
 }
 
 type Stage = cooking | washed | replay
 
 test "wherever a Saturday is quit, the rows that its result page would have had are printed" {
   set_time_limit(120s)
-  var rehearsal = Rehearsal.new(:saturday)
+  var game = rehearse(:saturday)
   served = each(0, 1, 3, 7)
-  for _ in 0..served { rehearsal.cook(:attentive) }
+  for _ in 0..served { game.serve_order() }
 
   match each(Stage.all) {
     :cooking => {}
-    :washed => rehearsal.use(:bottom_sink)
-    :replay => rehearsal.get_rejected()
+    :washed => game.use(:bottom_sink)
+    :replay => game.get_rejected()
   }
 
-  rows = rehearsal.result_rows()
-  expect rows.count("\n") == served and rehearsal.end_with(each("qq", "pq")) == (0, rows)
-}
-
-// Goes from towel to towel until your hands are dirty, and then cooks.
-fn Rehearsal.get_rejected(edit self) {
-  while not has_sesame(@app.kitchen.room, :hands(:you)) {
-    for towel in Kind.towel.fixtures() { @use(towel) }
-  }
-
-  @cook(:careless)
-  expect @app.page is :replay(_)
+  rows = game.rows_if_lost()
+  expect rows.count("\n") == served and game.run_main(each("qq", "pq")) == (0, rows)
 }
 
 test "nothing is printed on quitting a weeknight, a result page or the briefing after it" {
-  var rehearsal = Rehearsal.new(each(Night.monday, :saturday))
+  var game = rehearse(each(Night.monday, :saturday))
   (is_won, keys) = each((true, "q"), (false, "q"), (false, "rq"), (false, "r\rqq"))
-  if rehearsal.app.kitchen.night is :saturday { rehearsal.cook(:attentive) }
-  while rehearsal.app.page is :cooking {
-    if is_won { rehearsal.cook(:attentive) } else { rehearsal.tick() }
+  if game.app.kitchen.night is :saturday { game.serve_order() }
+  while game.app.page is :cooking {
+    if is_won { game.serve_order() } else { game.let_guest_leave() }
   }
 
-  expect (rehearsal.app.page is :served) == is_won and rehearsal.end_with(keys) == (0, "")
+  expect (game.app.page is :served) == is_won and game.run_main(keys) == (0, "")
 }
 
 test "quitting a Saturday sets no record" {
-  var rehearsal = Rehearsal.new(:saturday)
-  rehearsal.cook(:attentive)
+  var game = rehearse(:saturday)
+  game.serve_order()
   (Env.arguments, Env.vars["HOME"]) = ([], "/home")
   Random.below.answer_next(7)
-  (status, printed) = rehearsal.end_with("qq")
+  (status, printed) = game.run_main("qq")
   expect status == 0 and printed.contains("Tomato soup") and Fs.files.is_empty()
 }
 
 test "nothing is printed if Ctrl-C or a signal ends a Saturday" {
-  var rehearsal = Rehearsal.new(:saturday)
-  rehearsal.cook(:attentive)
-  Signals.after(rehearsal.time + 1s, :term)
-  expect rehearsal.end_with(each("\x03", "q\x03", "q")) == (130, "")
+  var game = rehearse(:saturday)
+  game.serve_order()
+  Signals.after(in_main(game.time) + 1s, :term)
+  expect game.run_main(each("\x03", "q\x03", "q")) == (130, "")
 }

@@ -8,15 +8,6 @@ import ./things { Thing }
 
 pub fn has_sesame(room: Room, thing: Thing) -> Bool { room.traces.trail(thing) is not none }
 
-pub table key_for(command: Command) -> Str {
-  :walk(:left)  => "a"
-  :walk(:right) => "d"
-  :walk(:up)    => "w"
-  :walk(:down)  => "s"
-  :use          => " "
-  :scrub        => "e"
-}
-
 // Gives one command, and runs the kitchen until it's been carried out. A person taps about five
 // keys a second, so this takes at least two ticks.
 pub fn perform(edit kitchen: Kitchen, command: Command) -> Outcome? {

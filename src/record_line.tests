@@ -3,10 +3,7 @@ import file_details
 import io
 import system
 import system { FakeDisk }
-import extra/term_ui as ui
-import ./app { App }
-import ./bots { Bot }
-import ./view
+import ./game { Game }
 
 with Fs, Disk, FileInfo, FileControl = FakeDisk.new()
 
@@ -41,52 +38,35 @@ fn Fault.strike(self, folder: Path) {
   }
 }
 
-fn lines_of(app: App) -> List<Text> {
-  var session = ui.Session.new((80, 24)), shown = copy app
-  frame = session.render((edit provider) => with ui.View = edit provider { view.show(edit shown) })
-  frame.text().lines().map(line => line.trim())
-}
-
-fn at_briefing(night: Night, folder: Path) -> App {
+// Begins on the briefing of a night whose record is easy to beat.
+fn with_slow_record(night: Night, folder: Path) -> Game {
   var book = RecordBook.new(folder)
   expect book.submit(night, Score { stars: 10, seconds: 600 })
-  var app = App.new(7, book)
-  app.handle(:confirm)
-  app.handle(:choose(night))
-  app
+  Game.new(7, book).skipping_view().at_briefing(night)
 }
 
 // Starts from a briefing. Returns the pages of a win, of the briefing after it, and of a loss.
-fn tour(edit app: App) -> List<List<Text>> {
-  app.handle(:confirm)
-  while app.page is :cooking {
-    if app.kitchen.room.is_free(:you) and Bot.attentive.choose(app.kitchen) is some(command) {
-      app.handle(:play(command))
-    }
-
-    app.tick()
-  }
-
-  expect app.page is :served
-  var pages: List<List<Text>> = [lines_of(app)]
-  app.handle(:retry)
-  pages.push(lines_of(app))
-  app.handle(:confirm)
-  while app.page is :cooking { app.tick() }
-  pages + [lines_of(app)]
+fn Game.pages_with_record(edit self) -> List<List<Text>> {
+  @win_night()
+  won = @lines()
+  @handle(:retry)
+  briefing = @lines()
+  @handle(:confirm)
+  @let_guest_leave()
+  [won, briefing, @lines()]
 }
 
 test "every warning gives the end of the path at fault and the reason, and covers nothing" {
   night = each(Night.monday, :saturday)
-  var untroubled = at_briefing(night, "fine/game")
-  usual_pages = tour(edit untroubled)
+  var untroubled = with_slow_record(night, "fine/game")
+  usual_pages = untroubled.pages_with_record()
 
   (name, fault) =
     (each("short", "x".repeat(150), "厨".repeat(60), "a\tb\n".repeat(30)), each(Fault.all))
   folder = system.any_path("/{name}/game")
-  var app = at_briefing(night, folder)
+  var game = with_slow_record(night, folder)
   fault.strike(folder)
-  for i, page in tour(edit app) {
+  for i, page in game.pages_with_record() {
     expect page.any(line => line.contains("Records aren't being kept."))
     expect page.any(line => line.ends_with("{fault.culprit}: {fault.reason}."))
     expect page.any(line => line.starts_with("Record: ") and line.contains("Not saved yet: "))

@@ -7,7 +7,7 @@ import ./floor { Fixture, Kind, Tile, step_toward }
 import ./kitchen { Command }
 import ./layout
 import ./nights { Night }
-import ./play { has_sesame }
+import ./play { has_sesame, human_ticks_per_key }
 import ./record_book { RecordBook }
 import ./record_line
 import ./view
@@ -22,6 +22,7 @@ pub type Game {
   pub readonly time: Duration = 0s,
   pub readonly typed: List<(Duration, Text)> = [],
   skips_view: Bool = false,
+  ticks_per_key: Int = 1,
 }
 
 // --- Starting, as in `Game.new(seed: 7).cooking(:saturday)` ---
@@ -37,6 +38,11 @@ pub fn Game.new(
 
 // Has `handle` and `wait` go straight to the app, for a long test that seldom looks at the screen.
 pub fn Game.skipping_view(take self) -> Game { Game { ..self, skips_view: true } }
+
+// Has the bots type at a person's speed, and not at every tick.
+pub fn Game.at_human_speed(take self) -> Game {
+  Game { ..self, ticks_per_key: human_ticks_per_key }
+}
 
 // Goes from the welcome page to a night's briefing.
 pub fn Game.at_briefing(take self, night: Night) -> Game {
@@ -154,11 +160,20 @@ fn Game.is_free(self) -> Bool { @app.kitchen.room.is_free(:you) }
 
 // --- Playing by hand ---
 
-// Gives one command, and ticks until it's been carried out.
+// Whether the order with this number is still being cooked.
+fn Game.is_cooking(self, order_number: Int) -> Bool {
+  @app.page is :cooking and @app.kitchen.order_number() == order_number
+}
+
+// Gives one command, and ticks until it's time for the next.
 fn Game.perform(edit self, command: Command) {
+  number = @app.kitchen.order_number()
   @handle(:play(command))
-  @tick()
-  while @app.page is :cooking and not @is_free() { @tick() }
+  var ticks = 0
+  while @is_cooking(number) and (ticks < @ticks_per_key or not @is_free()) {
+    @tick()
+    ticks += 1
+  }
 }
 
 // Strolls straight to a fixture, whoever is in the way.
@@ -229,6 +244,13 @@ pub fn Game.let_guest_leave(edit self) {
   expect @app.page is :guest_left
 }
 
+// Starts from a briefing, and presses nothing once the night has begun.
+pub fn Game.lose_night(edit self) {
+  expect @app.page is :briefing
+  @handle(:confirm)
+  @let_guest_leave()
+}
+
 // Goes from towel to towel until your hands are dirty, and then cooks and shows the chef.
 pub fn Game.get_rejected(edit self) {
   while not has_sesame(@app.kitchen.room, :hands(:you)) {
@@ -246,12 +268,14 @@ pub fn Game.get_rejected(edit self) {
 // before the guest has waited `seconds`.
 fn Game.let_bot_play(edit self, bot: Bot, seconds: Int = 0) {
   number = @app.kitchen.order_number()
-  while @app.page is :cooking and @app.kitchen.order_number() == number {
+  var just_scrubbed = false
+  while @is_cooking(number) {
     is_early = @app.kitchen.seconds_waited() < seconds
       and @app.kitchen.next_step() is none
       and @tile().is_at(:door)
-    if @is_free() and not is_early and bot.choose(@app.kitchen) is some(command) {
+    if @is_free() and not is_early and bot.choose(@app.kitchen, just_scrubbed) is some(command) {
       @perform(command)
+      just_scrubbed = command is :scrub
     } else {
       @tick()
     }

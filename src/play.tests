@@ -1,4 +1,4 @@
-// Helpers that play the game through its commands, as a person would.
+// Helpers that play a bare kitchen through its commands. To play the whole game, see game.tests.
 import random { Rng }
 import ./bots { Bot }
 import ./floor { Direction, Fixture, step_toward }
@@ -6,14 +6,16 @@ import ./kitchen { Command, Kitchen, Outcome }
 import ./room { Room }
 import ./things { Thing }
 
+// A person taps about five keys a second.
+pub const human_ticks_per_key = 2
+
 pub fn has_sesame(room: Room, thing: Thing) -> Bool { room.traces.trail(thing) is not none }
 
-// Gives one command, and runs the kitchen until it's been carried out. A person taps about five
-// keys a second, so this takes at least two ticks.
+// Gives one command at a person's speed, and runs the kitchen until it's been carried out.
 pub fn perform(edit kitchen: Kitchen, command: Command) -> Outcome? {
   kitchen.press(command)
   var ticks = 0
-  while ticks < 2 or not kitchen.room.is_free(:you) {
+  while ticks < human_ticks_per_key or not kitchen.room.is_free(:you) {
     if kitchen.tick() is some(outcome) { return outcome }
     ticks += 1
   }

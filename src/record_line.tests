@@ -51,8 +51,7 @@ fn Game.pages_with_record(edit self) -> List<List<Text>> {
   won = @lines()
   @handle(:retry)
   briefing = @lines()
-  @handle(:confirm)
-  @let_guest_leave()
+  @lose_night()
   [won, briefing, @lines()]
 }
 

@@ -157,6 +157,11 @@ test "a try goes the same way for the same keys, whatever came before it" {
   expect remakes >= 8 and losses >= 8 and weeks >= 8
 }
 
+// The next two tests pin down what seed 7 gives, since a player's seed has to keep its tries. If a
+// number changes, look for what moved: a random draw, a time, a routine or a recipe. Undo that,
+// unless the owner has agreed that seeds may change. Only copy in the new numbers then, or when all
+// that you changed is how the tests' own bots and Wanderer play.
+
 // A number that changes if anything is touched or washed at another time, or in another order.
 fn fingerprint(log: [Event]) -> u64 {
   var hash: u64 = 0
@@ -165,7 +170,7 @@ fn fingerprint(log: [Event]) -> u64 {
 }
 
 test "a seed keeps its first three tries at each weeknight" {
-  found = [Night.monday, :tuesday, :wednesday, :thursday, :friday].map(night => {
+  found = weeknights.keys().map(night => {
     List.filled_by(3, earlier_tries => {
       var game = straight_to(7, night, earlier_tries)
       game.wander(earlier_tries)
@@ -173,7 +178,6 @@ test "a seed keeps its first three tries at each weeknight" {
     })
   })
 
-  // These were taken when the week ended on Friday.
   expect found == [
     [485827765, 665110078, 423603390],
     [472620593, 856771505, 346980388],
@@ -193,7 +197,6 @@ test "a seed keeps its touches, times and stars, on every night" {
     earned.push(game.app.kitchen.servings().map(serving => (serving.seconds, serving.stars)))
   }
 
-  // These were taken before washes were counted.
   expect touches == [283978316, 297909031, 459724896, 351627997, 165788676, 117387978]
   expect earned == [
     [(20, 2)],

@@ -58,6 +58,11 @@ pub fn Game.cooking(take self, night: Night) -> Game {
   game
 }
 
+// Begins on Monday's briefing, with records that are kept in state/ on the fake disk.
+pub fn Game.with_records(is_read_only: Bool = false) -> Game {
+  Game.new(book: RecordBook.new("state", is_read_only)).at_briefing(:monday)
+}
+
 // --- Keys and time ---
 
 pub fn Game.press(edit self, keys: Str) {

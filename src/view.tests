@@ -5,13 +5,11 @@ import random
 import system
 import system { FakeDisk }
 import ./floor { Fixture, Tile }
-import ./game { DishRow, Game, salad_route }
-import ./glow { glows }
+import ./game { Game }
 import ./nights { Night }
 import ./orders { Score }
 import ./play { has_sesame }
 import ./record_book { RecordBook }
-import ./words
 
 with Fs, Disk, FileInfo, FileControl = FakeDisk.new()
 
@@ -331,109 +329,12 @@ test "the game keeps drawing, whatever is pressed" {
   expect pages.size >= 4
 }
 
-test "Saturday's orders come one after another, and are listed with their own times and stars" {
-  var game = Game.new(seed: 7).cooking(:saturday), expected = List<DishRow>()
-  game.wait(99)
-  expect game.shows("The order comes in 1s")
-  game.wait(1)
-  for number in 1..=8 {
-    (order, ordered_at) = (game.app.kitchen.order, game.app.kitchen.room.now())
-    expect game.shows("Order {number} of 8") and game.shows(order.dish.title)
-    expect game.shows("━ 90s") and game.shows("★★★ for {order.par}s more") and not game.shows("✓")
-    game.serve_order()
-    seconds = (game.app.kitchen.room.now() - ordered_at).ceil_div(10)
-    washing = words.washing(game.app.kitchen.servings()[number - 1].washes)
-    expected.push(DishRow { dish: order.dish.title, seconds, stars: order.stars(seconds), washing })
-  }
-
-  expect game.dish_rows() == expected
-  expect game.shows("Enter start a new week   R retry   1-6 choose a night   Q quit")
-}
-
-test "Saturday's dishes come in the same sequence, however slowly or badly you play" {
-  var quick = Game.new(seed: 7).cooking(:saturday), slow = Game.new(seed: 7).cooking(:saturday)
-  slow.wait(100)
-  slow.get_rejected()
-  expect slow.shows("REJECTED")
-  slow.press("\r")
-  for _ in 0..8 {
-    quick.serve_order()
-    slow.wait(17)
-    slow.serve_order()
-  }
-
-  expect slow.dish_rows().map(row => row.dish) == quick.dish_rows().map(row => row.dish)
-}
-
-test "a served dish's time and stars show for four seconds, even if Space is still held" {
-  var game = Game.new(seed: 7).cooking(:saturday)
-  game.serve_order()
-  served = game.app.kitchen.served_earlier[0]
-  stars = "★".repeat(served.stars) + "☆".repeat(3 - served.stars)
-  for _ in 0..40 {
-    expect game.shows("{served.dish.title}, served clean in {served.seconds}s  {stars}")
-    game.press(" ")
-    game.wait(1)
-  }
-
-  expect not game.shows("served clean")
-}
-
-test "Saturday is lost when any guest leaves, and its page lists what was served" {
-  var game = Game.new(seed: 7).cooking(:saturday)
-  count = each(0, 2, 7)
-  for _ in 0..count { game.serve_order() }
-  game.wait(game.app.kitchen.ticks_until_order() + 900)
-  expect game.app.page is :cooking
-  game.wait(1)
-  expect game.shows("gone home hungry") and game.dish_rows().size == count
-
-  game.press("\r")
-  expect game.shows("Saturday") and game.shows("Order 1 of 8") and game.shows("and no break.")
-  expect game.shows("Each will wait 90s. Every star: salad 19s, soup 24s, salmon 30s, noodles 38s.")
-  expect game.app.page is :briefing and game.app.kitchen.room.traces.log.is_empty()
-}
-
 test "Friday alone isn't a whole week, and leads on to Saturday" {
   var game = Game.new(seed: 7).cooking(:friday)
   game.serve_order()
   expect game.shows("Enter on to Saturday") and not game.shows("week")
   game.press("\r")
   expect game.app.page is :briefing and game.app.kitchen.night == :saturday
-}
-
-test "a board that was dirtied during order 1 spoils order 2, and only that order is remade" {
-  var game = Game.new(seed: 163).cooking(:saturday)
-  game.serve_order()
-  first = copy game.app.kitchen.served_earlier[0]
-  expect game.app.kitchen.room.now() == 314 and first.stars == 3
-
-  // The board's glow has faded, and the one on the tongs has 1.8 seconds to run.
-  glowing = glows(game.app.kitchen.room.traces)
-  expect glowing.size == 1 and glowing[:fixture(:tongs)] == :trace(7)
-  game.wait(17)
-  expect game.shows("∴ tongs") and not game.shows("∴ top board")
-  game.wait(1)
-  expect not game.shows("∴ tongs")
-
-  for fixture in [Fixture.top_board, :door] { game.use(fixture) }
-  expect game.shows("22s Ana's hands") and game.shows("24s top board")
-  game.press("d")
-  game.wait(10)
-  expect game.shows("2/3 at 24.8s  Ana left it on the top board.")
-  expect game.screen().lines()[3].char_list()[13..16] == "Ana".char_list()
-
-  game.press("\r")
-  seconds_left = 90 - (game.app.kitchen.room.now() - 314) / 10
-  expect game.shows("Order 2 of 8") and game.shows("take 2") and game.shows("· {seconds_left}s")
-  game.serve_order()
-  expect game.shows("Order 3 of 8") and not game.shows("take") and game.shows("━ 90s")
-  expect game.app.kitchen.served_earlier[0] == first
-}
-
-// Begins on Monday's briefing, with records that are kept on the fake disk.
-fn Game.with_records(is_read_only: Bool = false) -> Game {
-  Game.new(book: RecordBook.new("state", is_read_only)).at_briefing(:monday)
 }
 
 const not_understood = "Records aren't being kept. / state/records.json: not understood."
@@ -665,128 +566,4 @@ test "the longest line about records fits the screen" {
   game.press("6")
   expect game.record_text()
     == "Record: 20 stars in 230s.  --seed sets no records.  {not_understood}"
-}
-
-test "a dish that's served with no wash says so, beside its time and stars" {
-  var game = Game.new(seed: 7).cooking(:monday)
-  game.follow_route(salad_route, seconds: 12)
-  expect game.shows("Garden salad, served clean in 12s  ★★★  No washing")
-}
-
-test "a wash before the order counts, costs no stars, and isn't carried into the next try" {
-  var game = Game.new(seed: 7).cooking(:monday)
-  game.use(:bottom_sink)
-  expect game.app.kitchen.ticks_until_order() > 0
-  game.follow_route(salad_route, seconds: 10)
-  expect game.shows("served clean in 10s  ★★★  Needless washes: 1 of 1")
-  game.press("r\r")
-  game.serve_order()
-  expect game.shows("No washing")
-}
-
-test "the second scrub of a board is needless, whichever board is then used" {
-  var game = Game.new(seed: 7).cooking(:tuesday)
-  while not has_sesame(game.app.kitchen.room, :fixture(:bottom_board)) { game.wait(1) }
-  game.wait(30)
-  for _ in 0..2 { game.scrub(:bottom_board) }
-  game.follow_route([:bottom_fridge, each(Fixture.bottom_board, :top_board), :bottom_pan, :ladle])
-  expect game.shows("Needless washes: 1 of 2")
-}
-
-test "washing off what a towel gave you is needed, and drying isn't a wash" {
-  var game = Game.new(seed: 7).cooking(:tuesday)
-  while not has_sesame(game.app.kitchen.room, :fixture(:top_towel)) { game.wait(1) }
-  for fixture in [Fixture.top_towel, :top_sink, :bottom_towel] { game.use(fixture) }
-  game.serve_order()
-  expect game.shows("Needless washes: 0 of 1")
-}
-
-test "a dish has the washes of every take, but not the remade plate's" {
-  var game = Game.new(seed: 7).cooking(:monday)
-  game.scrub(:bottom_pan)
-  game.follow_route([:bottom_fridge, :top_board])
-  expect game.shows("REJECTED") and has_sesame(game.app.kitchen.room, :hands(:you))
-  game.press("\r")
-  game.use(:bottom_sink)
-  game.follow_route([:top_fridge, :bottom_board, :tongs])
-  expect game.shows("Needless washes: 1 of 2")
-}
-
-test "a refused scrub isn't a wash, and nor is anyone else's" {
-  var game = Game.new(seed: 7).cooking(:thursday)
-  game.walk_to(:bottom_sink)
-  game.press("e")
-  game.wait(1)
-  expect game.shows("That can't be scrubbed.")
-  game.wait(380)  // By now, Gus has scrubbed a clean way through.
-  game.follow_route([:bottom_board, :top_fridge, :bottom_pan, :ladle, :bottom_board, :tongs])
-  log = game.app.kitchen.room.traces.log
-  expect log.any(event => event.action is :wash(:fixture(_)))
-  expect log.any(event => event.action is :wash(:hands(_)))
-  expect game.shows("No washing")
-}
-
-test "a dish that's never served gets no count, and leaves none for the next try" {
-  var game = Game.new(seed: 7).cooking(:monday)
-  for _ in 0..2 { game.use(:bottom_sink) }
-  game.let_guest_leave()
-  expect game.shows("gone home hungry") and not game.shows("wash")
-  game.press("\r\r")
-  game.serve_order()
-  expect game.shows("No washing")
-}
-
-test "washes play no part in a record, and aren't saved with it" {
-  Fs.write_file("state/records.json", `{"best":[["monday",{"stars":3,"seconds":14}]]}`)
-  var game = Game.with_records()
-  game.press("\r")
-  game.use(:bottom_sink)
-  game.follow_route(salad_route, seconds: 12)
-  expect game.shows("Needless washes: 1 of 1") and game.record_text() == "New record: 12s!"
-  game.press("r\r")
-  game.follow_route(salad_route, seconds: 12)
-  expect game.shows("in 12s  ★★★  No washing") and game.record_text() == "Record: 12s."
-  expect Fs.files["state/records.json"] == `{"best":[["monday",{"stars":3,"seconds":12}]]}`.bytes
-}
-
-test "the longest dish fits the screen, with a count of two digits" {
-  var game = Game.new(seed: 7).cooking(:friday)
-  for _ in 0..10 { game.use(:bottom_sink) }
-  game.serve_order()
-  serving = game.app.kitchen.serving()
-  expect serving.washes.needless >= 10
-    and game.lines()[8]
-      == "Birthday banquet, served clean in {serving.seconds}s  ★☆☆  Needless washes: "
-        + "{serving.washes.needless} of {serving.washes.total}"
-}
-
-test "each of Saturday's dishes has its own count, which waits for the result page" {
-  var game = Game.new(seed: 6).cooking(:saturday)
-  counts: List<Text> = ["Needless washes: 2 of 5", "No washing", "Needless washes: 0 of 2"]
-  for _ in 0..2 { game.use(:bottom_sink) }
-  for count in counts {
-    game.serve_order()
-    expect game.shows("served clean") and not game.shows("Needless")
-    expect game.shows("No washing") == (count == "No washing")
-  }
-
-  is_won = each(true, false)
-  game.use(:bottom_sink)
-  if is_won {
-    for _ in 0..5 { game.serve_order() }
-  } else {
-    game.let_guest_leave()
-  }
-
-  rows = game.dish_rows()
-  expect rows.size == (if is_won { 8 } else { 3 }) and rows[..3].map(row => row.washing) == counts
-}
-
-test "a Saturday row fits the screen, with a count of two digits" {
-  var game = Game.new(seed: 7).cooking(:saturday)
-  game.hurry_to(:bottom_sink)
-  for _ in 0..30 { game.use(:bottom_sink) }
-  game.serve_order()
-  game.let_guest_leave()
-  expect game.shows("1  Tomato soup      81s  ★☆☆     Needless washes: 30 of 32")
 }

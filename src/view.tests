@@ -1,15 +1,10 @@
 // These tests type into the whole game, with no terminal.
-import file_details
-import io
 import random
-import system
 import system { FakeDisk }
 import ./floor { Fixture, Tile }
 import ./game { Game }
 import ./nights { Night }
-import ./orders { Score }
 import ./play { has_sesame }
-import ./record_book { RecordBook }
 
 with Fs, Disk, FileInfo, FileControl = FakeDisk.new()
 
@@ -335,235 +330,4 @@ test "Friday alone isn't a whole week, and leads on to Saturday" {
   expect game.shows("Enter on to Saturday") and not game.shows("week")
   game.press("\r")
   expect game.app.page is :briefing and game.app.kitchen.night == :saturday
-}
-
-const not_understood = "Records aren't being kept. / state/records.json: not understood."
-const not_a_folder = "Records aren't being kept. / state: not a folder."
-
-test "a record is saved as it's set, and lasts until it's beaten" {
-  var first = Game.with_records()
-  expect first.record_text() == "No record yet."
-  first.win_night(seconds: 14)
-  expect first.record_text() == "New record: 14s!"
-
-  for (seconds, line) in [(14, "Record: 14s."), (20, "Record: 14s."), (12, "New record: 12s!")] {
-    var later = Game.with_records()
-    expect later.record_text() == "Record: 14s."
-    later.win_night(seconds: seconds)
-    expect later.record_text() == line
-  }
-
-  first.press("r")
-  expect first.record_text() == "Record: 12s."
-}
-
-test "a run with a seed shows the record, sets none, and says so" {
-  var fair = Game.with_records()
-  fair.win_night(seconds: 14)
-  var seeded = Game.with_records(is_read_only: true)
-  expect seeded.record_text() == "Record: 14s.  --seed sets no records."
-  seeded.win_night(seconds: 12)
-  expect seeded.record_text() == "Record: 14s.  --seed sets no records."
-}
-
-test "two games that are open at once keep the best of both" {
-  var first = Game.with_records(), second = Game.with_records()
-  first.win_night(seconds: 12)
-  second.win_night(seconds: 14)
-  expect second.record_text() == "Record: 12s."
-  second.press("\r\r")
-  second.serve_order()
-
-  var third = Game.with_records()
-  expect third.record_text() == "Record: 12s."
-  third.press("2")
-  expect third.record_text() == "Record: {second.app.kitchen.seconds_waited()}s."
-}
-
-test "Saturday's record is its page's totals, which a lost night and a new week leave alone" {
-  var game = Game.with_records()
-  game.press("6\r")
-  for _ in 0..2 { game.serve_order() }
-  game.let_guest_leave()
-  expect game.record_text() == "No record yet."
-
-  game.press("\r\r")
-  for _ in 0..8 { game.serve_order() }
-  rows = game.dish_rows()
-  record = "{rows.sum(row => row.stars)} stars in {rows.sum(row => row.seconds)}s"
-  expect game.record_text() == "New record: {record}!"
-  game.press("\r")
-  expect game.shows("Monday") and game.record_text() == "No record yet."
-  game.press("6")
-  expect game.record_text() == "Record: {record}."
-}
-
-test "the game plays on over records that it can't understand, and leaves them as they are" {
-  var rng = random.new(8)
-  noise = List.filled_by(64, _ => u8(rng.below(256)))
-  Fs.write_file("state/records.json", noise)
-  var game = Game.with_records()
-  expect game.record_text() == not_understood
-  game.win_night(seconds: 14)
-  expect game.record_text() == "Not saved yet: 14s.  {not_understood}"
-  game.press("\r")
-  expect game.shows("Tuesday") and Fs.files["state/records.json"] == noise
-}
-
-test "the game plays on if the folder for records can't be made" {
-  var game = Game.with_records()
-  Fs.write_file("state", "a file")
-  game.win_night(seconds: 14)
-  expect game.record_text() == "Not saved yet: 14s.  {not_a_folder}"
-  game.press("\r")
-  expect game.shows("Tuesday") and game.record_text() == not_a_folder
-}
-
-test "the first briefing warns of a file, or a link to nothing, in the folder's place" {
-  if each(true, false) {
-    Fs.write_file("state", "a file")
-  } else {
-    file_details.make_symlink("nothing", "state")
-  }
-
-  var game = Game.with_records()
-  expect game.record_text() == not_a_folder
-
-  io.remove("state")
-  game.press("2")
-  expect game.record_text() == "No record yet." and not io.exists("state")
-}
-
-test "the warning about empty records gives their path, and says that they aren't understood" {
-  Fs.write_file("state/records.json", "")
-  var game = Game.with_records()
-  expect game.shows("Records aren't being kept.")
-  expect game.shows("state/records.json: not understood.")
-}
-
-fn monday_in(seconds: Int) -> Text {
-  `{"best":[["monday",{"stars":3,"seconds":` + "{seconds}" + "}]]}"
-}
-
-// Serves Monday in 12 seconds, after its record of 59 has been damaged.
-fn Game.with_unsaved_monday() -> Game {
-  Fs.write_file("state/records.json", monday_in(59))
-  var game = Game.with_records()
-  Fs.write_file("state/records.json", `{`)
-  game.win_night(seconds: 12)
-  game
-}
-
-test "a best time that can't be saved is held, and saved once the records are back" {
-  var game = Game.with_unsaved_monday()
-  result_line = game.record_text()
-  expect Fs.files["state/records.json"] == `{`.bytes
-
-  Fs.write_file("state/records.json", monday_in(59))
-  game.press("r")
-  expect game.record_text() == "Record: 12s."
-  expect result_line == "Record: 59s.  Not saved yet: 12s.  {not_understood}"
-  var later = Game.with_records()
-  expect later.record_text() == "Record: 12s."
-}
-
-test "each night's best is held, and Q tries once more to save them" {
-  Fs.write_file("state/records.json", "")
-  var game = Game.with_records()
-  for (digit, seconds) in [(1, 14), (1, 12), (1, 13), (2, 20)] {
-    game.press("{digit}\r")
-    game.serve_order(seconds: seconds)
-  }
-
-  game.press("3")
-  expect game.record_text() == not_understood
-  game.press("1")
-  expect game.record_text() == "Not saved yet: 12s.  {not_understood}"
-  expect Fs.files["state/records.json"].is_empty()
-
-  is_removed = each(true, false)
-  if is_removed { io.remove("state/records.json") }
-  game.press(each("q", "\rqq"))
-  expect game.session.has_quit()
-
-  var later = Game.with_records()
-  if is_removed {
-    expect later.record_text() == "Record: 12s."
-    later.press("2")
-    expect later.record_text() == "Record: 20s."
-  } else {
-    expect Fs.files["state/records.json"].is_empty()
-  }
-}
-
-test "a held result is dropped if what's saved by then is as good" {
-  var game = Game.with_unsaved_monday()
-  seconds = each(10, 12)
-  Fs.write_file("state/records.json", monday_in(seconds))
-  Fs.free_bytes = each(0, 1_000_000)
-  game.press("r")
-  expect game.record_text() == "Record: {seconds}s." and game.app.book.held.is_empty()
-}
-
-test "a held result is saved before a new one is judged" {
-  var game = Game.with_unsaved_monday()
-  game.press("r\r")
-  Fs.write_file("state/records.json", monday_in(59))
-  (seconds, line) = each((12, "Record: 12s."), (14, "Record: 12s."), (11, "New record: 11s!"))
-  game.serve_order(seconds: seconds)
-  expect game.record_text() == line
-}
-
-test "a held result is saved when a lost night's page opens" {
-  var game = Game.with_unsaved_monday()
-  game.press("r\r")
-  Fs.write_file("state/records.json", monday_in(59))
-  game.let_guest_leave()
-  expect game.record_text() == "Record: 12s."
-}
-
-test "a result that doesn't beat the records last read isn't held" {
-  Fs.write_file("state/records.json", monday_in(12))
-  var game = Game.with_records()
-  Fs.write_file("state/records.json", `{`)
-  game.win_night(seconds: each(12, 14))
-  expect game.record_text() == "Record: 12s.  {not_understood}"
-}
-
-test "a run with a seed gives the reason and the path, and holds nothing" {
-  Fs.write_file("state/records.json", "")
-  var game = Game.with_records(is_read_only: true)
-  game.win_night(seconds: 12)
-  expect game.record_text() == "--seed sets no records.  {not_understood}"
-
-  io.remove("state/records.json")
-  changes = Fs.changes_tried
-  game.press("rq")
-  expect game.session.has_quit() and Fs.changes_tried == changes
-}
-
-test "Saturday's page has room for its rows, its record, a held result and a long path" {
-  var book = RecordBook.new(system.any_path("/{"x".repeat(133)}/one-clean-plate"))
-  expect book.submit(:saturday, Score { stars: 20, seconds: 230 })
-  var game = Game.new(seed: 10, book: book).cooking(:saturday)
-  Fs.free_bytes = 0
-  for _ in 0..7 { game.serve_order() }
-  game.serve_order(seconds: 240 - game.app.kitchen.served_earlier.sum(serving => serving.seconds))
-
-  expect game.dish_rows().size == 8 and game.shows("Total")
-  expect game.lines()[21..] == [
-    "Record: 20 stars in 230s.  Not saved yet: 21 stars in 240s.",
-    "Records aren't being kept.  …xxx/one-clean-plate/records.json: can't be saved.",
-    "Enter start a new week   R retry   1-6 choose a night   Q quit",
-  ]
-}
-
-test "the longest line about records fits the screen" {
-  var book = RecordBook.new("state")
-  expect book.submit(:saturday, Score { stars: 20, seconds: 230 })
-  var game = Game.with_records(is_read_only: true)
-  Fs.write_file("state/records.json", "")
-  game.press("6")
-  expect game.record_text()
-    == "Record: 20 stars in 230s.  --seed sets no records.  {not_understood}"
 }

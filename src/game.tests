@@ -63,6 +63,23 @@ pub fn Game.with_records(is_read_only: Bool = false) -> Game {
   Game.new(book: RecordBook.new("state", is_read_only)).at_briefing(:monday)
 }
 
+pub fn games_on_every_page() -> List<Game> {
+  var game = Game.new()
+  var games: List<Game> = [game]
+  for key in ["\r", "\r", "p"] {
+    game.press(key)
+    games.push(game)
+  }
+
+  var rejected = Game.new().cooking(:monday)
+  var served = Game.new().cooking(:monday)
+  var abandoned = Game.new().cooking(:monday)
+  rejected.get_rejected()
+  served.serve_order()
+  abandoned.let_guest_leave()
+  games + [rejected, served, abandoned]
+}
+
 // --- Keys and time ---
 
 pub fn Game.press(edit self, keys: Str) {

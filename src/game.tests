@@ -1,6 +1,7 @@
 // The one way for a test to play the whole game. It types keys and reads the screen, with no
 // terminal. To play a bare kitchen, see play.tests.
 import extra/term_ui as ui
+import extra/tui { Frame }
 import ./app { App, Input }
 import ./bots { Bot, go_and_use }
 import ./floor { Fixture, Kind, Tile, step_toward }
@@ -85,7 +86,7 @@ pub fn games_on_every_page() -> List<Game> {
 pub fn Game.press(edit self, keys: Str) {
   @typed.push((@time, keys))
   @session.send_keys(keys)
-  _ = @screen()
+  _ = @frame()
 }
 
 // Presses the key for an input.
@@ -113,7 +114,7 @@ fn key_for(input: Input) -> Text {
 
 pub fn Game.resize(edit self, size: (Int, Int)) {
   @session.resize(size)
-  _ = @screen()
+  _ = @frame()
 }
 
 // Lets the view's own timer run, and draws every tick.
@@ -131,7 +132,7 @@ pub fn Game.wait_hundredths(edit self, count: Int) {
 fn Game.advance(edit self, time: Duration) {
   @time += time
   @session.advance(time)
-  _ = @screen()
+  _ = @frame()
 }
 
 // Runs a tick without the view. That's much quicker than `wait`, since nothing is drawn.
@@ -142,9 +143,11 @@ pub fn Game.tick(edit self) {
 
 // --- Looking ---
 
-pub fn Game.screen(edit self) -> Text {
-  @session.render((edit provider) => with ui.View = edit provider { view.show(edit @app) }).text()
+pub fn Game.frame(edit self) -> Frame {
+  @session.render((edit provider) => with ui.View = edit provider { view.show(edit @app) })
 }
+
+pub fn Game.screen(edit self) -> Text { @frame().text() }
 
 pub fn Game.shows(edit self, text: Str) -> Bool { @screen().contains(text) }
 

@@ -1,6 +1,8 @@
 // These tests run the real main on a fake terminal. Time is simulated, so waiting takes no time.
+import io
 import sockets { FakeSignals }
 import system { FakeDisk, FakeEnv, FakeLog, FakeStdin, FakeStdout }
+import tasks
 import unix { FakeTerminal }
 import ./game { Game }
 import ./nights { Night }
@@ -37,6 +39,24 @@ test "the terminal is put back after SIGTERM" {
 test "it says so if there's no terminal" {
   Terminal.attached = false
   expect main() == 1 and Log.lines.any(line => line.contains("can't use the terminal"))
+}
+
+test "a bad option is refused, even with no terminal" {
+  run_as_written()
+  (option, value, complaint) =
+    each(("--seed", "x", "--seed has to be an integer"), ("--night", "2", "unknown option --night"))
+  (Terminal.attached, Env.trusts_arguments) = (false, true)
+  Env.arguments = [option, value]
+  expect main() == 2 and Stdout.out.is_empty() and Log.lines.any(line => line.contains(complaint))
+}
+
+test "--help tells of --seed, even with no terminal" {
+  run_as_written()
+  (Terminal.attached, Env.trusts_arguments) = (false, true)
+  Env.arguments = ["--help"]
+  tasks.each_index(1, _ => { _ = main() })  // It quits without returning, so it needs its own task.
+  expect tasks.Exit.quit.calls.map(call => call.args.code) == [0]
+    and Stdout.out.contains("--seed N")
 }
 
 test "--seed repeats what the cooks do" {
@@ -101,6 +121,16 @@ test "with no home folder, the game plays on and keeps no records" {
   expect Stdout.out.contains("There's no home folder and no XDG_STATE_HOME.")
 }
 
+test "the first briefing warns if XDG_STATE_HOME is a plain file" {
+  run_as_written()
+  Env.vars["XDG_STATE_HOME"] = "/state"
+  Fs.write_file("/state", "a file")
+  Stdin.after(1s, "\r")
+  Stdin.after(2s, "q")
+  expect main() == 0 and Stdout.out.contains("Records aren't being kept.")
+  expect Stdout.out.contains("/state/one-clean-plate: not a folder.")
+}
+
 test "--seed sets no records" {
   run_as_written()
   Env.trusts_arguments = true
@@ -141,6 +171,17 @@ test "quitting a Saturday prints the dish that was served, with its count" {
   game.serve_order(:careless, seconds: 12)
   expect game.app.kitchen.order_number() == 2
   expect game.run_main("qq") == (0, "1  Tomato soup      12s  ★★★     Needless washes: 1 of 1\n")
+}
+
+test "the served dish is printed in full, though the terminal has become too small" {
+  var game = rehearse(:saturday)
+  game.use(:bottom_sink)
+  game.serve_order(:careless, seconds: 12)
+  Terminal.after(in_main(game.time), 60, 20)
+  Signals.after(in_main(game.time), :winch)
+  game.wait(10)
+  expect game.run_main("qq") == (0, "1  Tomato soup      12s  ★★★     Needless washes: 1 of 1\n")
+  expect Stdout.out.contains("Please")  // The request for more room is drawn a word at a time.
 }
 
 // The rows of dishes on the result page, if the guest were now left to wait.
@@ -194,4 +235,28 @@ test "nothing is printed if Ctrl-C or a signal ends a Saturday" {
   game.serve_order()
   Signals.after(in_main(game.time) + 1s, :term)
   expect game.run_main(each("\x03", "q\x03", "q")) == (130, "")
+}
+
+test "Q saves a held result, but Ctrl-C and SIGTERM don't" {
+  var game = rehearse(:monday)
+  game.serve_order()
+  (Env.arguments, Env.vars["XDG_STATE_HOME"]) = ([], "/state")
+  Random.below.answer_next(7)
+  Fs.write_file("/state/one-clean-plate/records.json", "")
+
+  // The records are removed once the result page is up, and a second before the game is ended.
+  removed_at = in_main(game.time) + 1s
+  game.wait(20)
+  (keys, status) = each(("q", u8(0)), ("\x03", u8(130)), ("", u8(130)))
+  if keys.is_empty() { Signals.after(in_main(game.time), :term) }
+  (ending, _) = tasks.all(
+    () => game.run_main(keys),
+    () => {
+      _ = tasks.sleep(removed_at)
+      io.remove("/state/one-clean-plate/records.json")
+    },
+  )
+
+  expect Stdout.out.contains("Not saved yet") and ending == (status, "")
+  expect Fs.files.is_empty() == (keys != "q")
 }

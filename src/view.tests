@@ -13,6 +13,14 @@ test "arrows and letters both walk" {
   expect game.tile() == Tile { x: 4, y: 6 }
 }
 
+test "only three keys can wait their turn" {
+  var game = Game.new(seed: 7).cooking(:monday)
+  start = game.tile()
+  game.press("wawa")
+  game.wait(10)
+  expect game.tile() == Tile { x: start.x - 1, y: start.y - 2 }
+}
+
 test "a step that's taken just after Enter is as early, however long the briefing was read" {
   var game = Game.new(seed: 7).at_briefing(:monday)
   game.wait_hundredths(each(100, 107))

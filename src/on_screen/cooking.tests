@@ -74,3 +74,13 @@ test "the clock doesn't reach zero early" {
   game.wait(2)
   expect game.shows("★★☆ for 10s more")
 }
+
+test "the guest's clock turns from green to red at 15 seconds" {
+  var game = Game.new().skipping_view().cooking(:monday)
+  (green, red): (u8, u8) = (120, 203)
+  (ticks, left, color) = each((540, "16s", green), (549, "16s", green), (550, "15s", red))
+  game.wait(ticks)
+  runs = game.frame().runs()[layout.message_row]
+  clock = runs.first_where(run => run.text.starts_with("Guest")) else panic("there's no clock")
+  expect clock.text.ends_with(" {left}") and clock.style.color == :numbered(color)
+}

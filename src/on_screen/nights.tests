@@ -17,6 +17,17 @@ test "a clean salad earns its stars, and leads on to Tuesday or another try" {
   expect game.shows(night) and game.shows(step)
 }
 
+test "the guest's remark goes with the stars" {
+  (seconds, stars, remark) = each(
+    (15, "★★★", "Served with everyone else, and I didn't have to worry once."),
+    (16, "★★☆", "Lovely. Thank you for taking such care."),
+    (26, "★☆☆", "Everyone else had finished, but it was safe."),
+  )
+  var game = Game.new(seed: 1).at_briefing(:monday)
+  game.win_night(seconds: seconds)
+  expect game.shows("Garden salad, served clean in {seconds}s  {stars}") and game.shows(remark)
+}
+
 test "the guest goes home if nothing is served" {
   var game = Game.new().cooking(:monday)
   game.wait(701)

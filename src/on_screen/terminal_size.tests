@@ -4,6 +4,20 @@ import ../game { Game, games_on_every_page }
 
 with Fs, Disk, FileInfo, FileControl = FakeDisk.new()
 
+test "a larger terminal has the same page in its middle" {
+  var game = Game.new().at_briefing(:monday)
+  page = game.screen().lines().map(line => if line.is_empty() { "" } else { " ".repeat(10) + line })
+  game.resize((101, 31))
+  rows = game.screen().lines().map(line => copy line)
+  expect rows[3..27] == page and (rows[..3] + rows[27..]).all(row => row.is_empty())
+}
+
+test "a terminal that's too small only asks for more room" {
+  var game = Game.new().at_briefing(:monday)
+  game.resize((79, 24))
+  expect game.screen().trim() == "Please make the terminal at least 80 by 24."
+}
+
 test "the game waits while the terminal is too small" {
   var game = Game.new().cooking(:monday)
   game.resize(each((79, 24), (80, 23), (1, 1)))

@@ -55,7 +55,7 @@ pub fn App.handle(edit self, input: Input) {
     (:cooking, :pause | :quit) => @page = :paused(none)
     (:replay(replay), :pause | :quit) => @page = :paused(replay)
     (_, :quit) => {
-      if not @book.held.is_empty() { @book.refresh() }
+      @book.save_before_quitting()
       @has_quit = true
     }
     (:welcome, :confirm) => @begin(:monday)
@@ -112,7 +112,7 @@ fn App.conclude(edit self, outcome: Outcome) {
       @page = :served
     }
     :guest_left => {
-      @book.refresh()
+      @book.reload_and_save_held()
       @page = :guest_left
     }
     :rejected(trail) => @page = :replay(Replay.new(trail))
@@ -127,7 +127,7 @@ fn App.move_on(edit self) {
 
 fn App.begin(edit self, night: Night) {
   @kitchen = kitchen_for(@seed, night, (@tries.get(night) else 0) + 1)
-  @book.refresh()
+  @book.reload_and_save_held()
   @has_new_record = false
   @page = :briefing
 }

@@ -27,6 +27,15 @@ pub type RecordBook {
 }
   claim if @is_read_only { @held.is_empty() }
   claim if @folder is none { @trouble is not none }
+  // A held result is only let go for a better one, or once the disk has one that's as good.
+  claim every method {
+    every night: Night {
+      if (old @held).get(night) is some(score) and not @held.covers(night, score) {
+        (any load returned found { found.covers(night, score) })
+          or (any merge_and_save returned saved { saved.0.covers(night, score) })
+      }
+    }
+  }
 
 // `folder` is none if there's nowhere to keep records.
 pub fn RecordBook.new(folder: Path?, is_read_only: Bool = false) -> RecordBook {
@@ -35,24 +44,70 @@ pub fn RecordBook.new(folder: Path?, is_read_only: Bool = false) -> RecordBook {
 
 pub fn RecordBook.is_working(self) -> Bool { @trouble is none }
 
-// Reads the records again, and tries to save what's held.
-pub fn RecordBook.refresh(edit self) {
-  claim if (old @held).is_empty() { save_if_better never called and io.sync never called }
-  claim never uses files except [files.read, save_if_better, io.sync]
+// Reads the records again. Then it drops the held results that no longer beat them, and tries to
+// save the rest.
+pub fn RecordBook.reload_and_save_held(edit self) {
+  claim if (old @held).is_empty() { merge_and_save never called and io.sync never called }
+  claim never uses files except [files.read, merge_and_save, io.sync]
   claim if not @held.is_empty() { @trouble is not none }
 
-  // Looking never adds a held result, and only lets one go once the disk has one that's as good.
+  // This never adds a held result, or changes one.
   claim every night: Night {
     @held.get(night) is none or @held.get(night) == (old @held).get(night)
   }
 
-  claim every night: Night {
-    if (old @held).get(night) is some(score) and @held.get(night) is none {
-      (any load returned found { found.covers(night, score) })
-        or (any save_if_better returned saved { saved.0.covers(night, score) })
-    }
+  @reload()
+  if not @is_working() { return }
+  @held.keep_better_than(@records)
+  if @held.is_empty() { return }
+
+  outcome = @save(@held)
+  if outcome is not :failed { @held = Records.new() }
+}
+
+// What's held is lost when the game ends, so it gets one more try. With nothing held, quitting
+// needn't wait for the disk.
+pub fn RecordBook.save_before_quitting(edit self) {
+  if not @held.is_empty() { @reload_and_save_held() }
+}
+
+// Returns whether this score has been saved as a new record. If it would be one but can't be saved,
+// it's held.
+pub fn RecordBook.submit(edit self, night: Night, score: Score) -> Bool {
+  claim if @is_read_only { merge_and_save never called and io.sync never called }
+  claim never uses files except [files.read, merge_and_save, io.sync]
+  claim if not @held.is_empty() { @trouble is not none }
+
+  // The harm: a result is thrown away, or is called a record though it wasn't saved.
+  claim @is_read_only or @records.covers(night, score) or @held.covers(night, score)
+  claim if result { @records.get(night) == score and merge_and_save returned _ }
+
+  @reload_and_save_held()  // Those were played first, so this score has to beat them.
+  if @is_read_only or not @records.is_beaten_by(night, score) { return false }
+
+  outcome = @save(Records.of(night, score))
+  if outcome is :failed { _ = @held.offer(night, score) }
+  outcome is :new_record
+}
+
+// `no_better` means that another game has just saved records that are as good.
+type SaveOutcome = new_record | no_better | failed
+
+// Once there's trouble, this leaves the disk alone until a reload has worked.
+fn RecordBook.save(edit self, results: Records) -> SaveOutcome {
+  folder = @folder else return :failed
+  if not @is_working() { return :failed }
+  (records, is_new) = merge_and_save(folder, results) catch trouble {
+    @trouble = trouble
+    return :failed
   }
 
+  @records = records
+  if is_new { :new_record } else { :no_better }
+}
+
+// Reads the records, or else keeps the old ones and notes the trouble.
+fn RecordBook.reload(edit self) {
   folder = @folder else return
   records = load(folder) catch trouble {
     @trouble = trouble
@@ -69,49 +124,6 @@ pub fn RecordBook.refresh(edit self) {
 
   @records = records
   @trouble = none
-  _ = @save_held()
-}
-
-// Returns whether this score has been saved as a new record. If it would be one but can't be saved,
-// it's held.
-pub fn RecordBook.submit(edit self, night: Night, score: Score) -> Bool {
-  claim if @is_read_only { save_if_better never called and io.sync never called }
-  claim never uses files except [files.read, save_if_better, io.sync]
-  claim if not @held.is_empty() { @trouble is not none }
-
-  // The harm: a result is thrown away, or is called a record though it wasn't saved.
-  claim @is_read_only or @records.covers(night, score) or @held.covers(night, score)
-  claim every other: Night {
-    if (old @held).get(other) is some(was) and not @held.covers(other, was) {
-      (any load returned found { found.covers(other, was) })
-        or (any save_if_better returned saved { saved.0.covers(other, was) })
-    }
-  }
-
-  claim if result { @records.get(night) == score and save_if_better returned _ }
-
-  @refresh()
-  if @is_read_only or not @records.is_beaten_by(night, score) { return false }
-  _ = @held.offer(night, score)
-
-  // A refresh that worked has left nothing held, so this score is all that the save can set.
-  @is_working() and @save_held()
-}
-
-// Drops what no longer beats the records, and saves the rest. Returns whether that set a record.
-fn RecordBook.save_held(edit self) -> Bool {
-  folder = @folder else return false
-  @held.keep_better_than(@records)
-  if @held.is_empty() { return false }
-
-  (records, is_new) = save_if_better(folder, @held) catch trouble {
-    @trouble = trouble
-    return false
-  }
-
-  @records = records
-  @held = Records.new()
-  is_new
 }
 
 fn file_in(folder: Path) -> Path { "{folder}/records.json" }
@@ -147,8 +159,10 @@ fn understand(file: Path, contents: [u8]?) -> Records {
   Records.decode(saved) catch _ { fail Trouble.not_understood(file) }
 }
 
-// Another game may have saved since the last read, so this compares again while the others wait.
-fn save_if_better(folder: Path, results: Records) -> (Records, Bool) fails Trouble {
+// Saves the best of the file's records and these results. Returns what's now saved, and whether any
+// of it is new. Another game may have saved since the last read, so this reads the file again while
+// the others wait. If nothing is new, it saves the same records again.
+fn merge_and_save(folder: Path, results: Records) -> (Records, Bool) fails Trouble {
   claim if succeeds {
     every night: Night {
       if results.get(night) is some(score) { result.0.covers(night, score) }

@@ -9,7 +9,7 @@ const file = "state/game/records.json"
 
 fn open_book(is_read_only: Bool = false) -> RecordBook {
   var book = RecordBook.new("state/game", is_read_only)
-  book.refresh()
+  book.reload_and_save_held()
   book
 }
 
@@ -63,7 +63,7 @@ test "bytes that aren't understood are left as they are" (noise: List<u8>) {
   expect Fs.files[file] == noise and Fs.files.size == 1
 
   Fs.write_file(file, good)
-  book.refresh()
+  book.reload_and_save_held()
   expect book.is_working()
 }
 
@@ -72,7 +72,7 @@ test "a save that fails changes nothing, and its result is held until one succee
   before = copy Fs.files
   if each(true, false) { Fs.free_bytes = 0 } else { Fs.failing_syncs = 100 }
   expect not book.serve(:monday, 12) and Fs.files == before
-  book.refresh()
+  book.reload_and_save_held()
   expect not book.is_working() and book.seconds(:monday) == 14
 
   (Fs.free_bytes, Fs.failing_syncs) = (1_000_000, 0)
@@ -123,7 +123,7 @@ test "on a sound disk, the first look tells whether a save will work, and writes
 
   changes = Fs.changes_tried
   var book = RecordBook.new("/state/game")
-  book.refresh()
+  book.reload_and_save_held()
   was_working = book.is_working()
   expect Fs.changes_tried == changes
 
@@ -150,7 +150,7 @@ test "a save that fails at any sync isn't shown as a record until it would survi
   Fs.syncs_before_failure = each(0..6)
   _ = book.serve(:monday, 12)
   if each(true, false) { Fs.syncs_before_failure = none }
-  book.refresh()
+  book.reload_and_save_held()
   expect book.seconds(:monday) == 12 or book.held.get(:monday)?.seconds == 12
 
   Fs.syncs_before_failure = none
@@ -167,7 +167,7 @@ test "a held result is saved if the folder has gone, or if the disk can't sync a
   Fs.can_sync_folders = each(true, false)
   removed: Path = each("state", "state/game", file)
   io.remove_tree(removed)
-  book.refresh()
+  book.reload_and_save_held()
   expect book.is_working() and open_book().seconds(:monday) == 12
 }
 
@@ -211,7 +211,7 @@ test "games that hold results lose no record as they all save them, whatever fai
   Fs.free_bytes = 1_000_000
   are_done = simulate(() => tasks.map(books, book => sim.with_crashes(() => {
     var retrying = copy book
-    retrying.refresh()
+    retrying.reload_and_save_held()
     retrying.held.is_empty()
   })))
 
@@ -296,7 +296,7 @@ test "whatever went wrong meanwhile, the best that was played ends up saved" (sp
     before = copy Fs.files
     for step in spell.steps {
       match step {
-        :look => book.refresh()
+        :look => book.reload_and_save_held()
         :serve(attempt) => {
           (night, score) = (attempt.night(), attempt.score())
           is_best = best_rank(played + [attempt], night) != best_rank(played, night)
@@ -312,7 +312,7 @@ test "whatever went wrong meanwhile, the best that was played ends up saved" (sp
     }
   }
 
-  book.refresh()
+  book.reload_and_save_held()
   saved = open_book()
   expect book.is_working() and book.records == saved.records and saved.seconds(:friday) == 40
   for night in [Night.monday, :saturday] {

@@ -8,6 +8,10 @@ Records is Json { is_saved = true }
 
 pub fn Records.new() -> Records { Records { best: Map() } }
 
+pub fn Records.of(night: Night, score: Score) -> Records {
+  Records { best: Map.of_pairs([(night, score)]) }
+}
+
 pub fn Records.get(self, night: Night) -> Score? { @best.get(night) }
 
 pub fn Records.is_empty(self) -> Bool { @best.is_empty() }

@@ -1,15 +1,14 @@
 // The page on which the game is played: the kitchen, the ticket beside it, and the clock below.
 import extra/tui { Frame, Style }
-import ./floor { Fixture, Kind }
+import ./floor { Fixture }
 import ./glow { Glow }
 import ./kitchen { Kitchen }
 import ./layout
-import ./nights { family_menu, family_patience }
-import ./orders { Dish }
 import ./room { ticks_per_second }
 import ./scene { Scene }
 import ./styles
 import ./things { Thing }
+import ./ticket { Ticket }
 import ./words
 
 const glow_list_row = 14
@@ -26,7 +25,7 @@ pub fn draw(edit frame: Frame, kitchen: Kitchen) {
     wanted: if kitchen.ticks_until_order() == 0 { wanted } else { none },
   })
 
-  draw_ticket(edit frame, Ticket.of(kitchen))
+  Ticket.of(kitchen).draw(edit frame)
   draw_glow_list(edit frame, glows)
   draw_clock(edit frame, kitchen)
   (message, style) = status(kitchen)
@@ -59,63 +58,6 @@ pub fn hides_faded_traces(frame: Frame, one: Kitchen, other: Kitchen) -> ProofOn
   draw(edit first, one)
   draw(edit second, other)
   proof_only(identical(first, second))
-}
-
-// Shows the kitchen and the ticket before anyone moves, so that the player can plan a route. Its
-// two lines of text go just above `record_row`.
-pub fn draw_briefing(edit frame: Frame, kitchen: Kitchen, record_row: Int) {
-  layout.put_scene(edit frame, Scene { time: 0, bodies: kitchen.room.bodies, glows: Map() })
-  draw_ticket(edit frame, Ticket.of(kitchen))
-  frame.put(1, record_row - 2, words.briefing(kitchen.night), styles.heading)
-  frame.put(1, record_row - 1, terms(kitchen), styles.plain)
-  layout.put_keys(edit frame, [("Enter", "start"), layout.night_keys, ("Q", "quit")])
-}
-
-fn terms(kitchen: Kitchen) -> Text {
-  if kitchen.night is :saturday {
-    pars = family_menu.map(order => "{order.dish.name} {order.par}s").join(", ")
-    return "Each will wait {family_patience}s. Every star: {pars}."
-  }
-
-  order = kitchen.order
-  "The guest will wait {order.patience}s. Serve within {order.par}s for every star."
-}
-
-type Ticket { dish: Dish, number: Int, count: Int, steps_done: Size, remakes: Size }
-
-fn Ticket.of(kitchen: Kitchen) -> Ticket {
-  Ticket {
-    dish: kitchen.order.dish,
-    number: kitchen.order_number(),
-    count: kitchen.order_count(),
-    steps_done: kitchen.steps_done,
-    remakes: kitchen.remakes,
-  }
-}
-
-fn draw_ticket(edit frame: Frame, ticket: Ticket) {
-  Ticket { dish, number, count, steps_done, remakes } = ticket
-  paper = styles.paint(16, 254)
-  remake = if remakes > 0 { "  take {remakes + 1}" } else { "" }
-  var lines: List<(Text, Style)> = [(" NO SESAME!{remake}", styles.alarm)]
-  if count > 1 { lines.push((" Order {number} of {count}", paper)) }
-
-  lines.push((" {dish.title}", Style { ..paper, bold: true }))
-  for step, kind in dish.recipe() + [Kind.door] {
-    lines.push(
-      if step < steps_done {
-        (" ✓ {words.task(kind)}", styles.paint(244, 254))
-      } else if step == steps_done {
-        (" ▸ {words.task(kind)}", styles.paint(231, 28, bold: true))
-      } else {
-        ("   {words.task(kind)}", paper)
-      }
-    )
-  }
-
-  for row, (line, style) in lines {
-    frame.put(layout.side_column, layout.scene_row + row, line.pad_end(layout.side_columns), style)
-  }
 }
 
 fn draw_glow_list(edit frame: Frame, glows: Map<Thing, Glow>) {

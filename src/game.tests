@@ -10,7 +10,7 @@ import ./layout
 import ./nights { Night }
 import ./play { has_sesame, human_ticks_per_key }
 import ./record_book { RecordBook }
-import ./record_line
+import ./record_rows
 import ./view
 
 // These stations make a clean salad in the first try at Monday, if the seed is 1 or 7.
@@ -156,7 +156,7 @@ pub fn Game.lines(edit self) -> List<Text> { @screen().lines().map(line => line.
 
 // All that the page says of the records, with " / " between its rows.
 pub fn Game.record_text(edit self) -> Text {
-  top_row = record_line.top_row(@app.book)
+  top_row = record_rows.top_row(@app.book)
   @lines()[top_row..=layout.score_row].join(" / ")
 }
 

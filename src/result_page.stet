@@ -4,6 +4,8 @@ import ./kitchen { Kitchen }
 import ./layout
 import ./nights { Night, weeknights }
 import ./orders { Serving, max_stars }
+import ./record_book { RecordBook }
+import ./record_rows
 import ./styles
 import ./words
 
@@ -33,7 +35,13 @@ table review(stars: Int) -> Str {
   else => "\"Everyone else had finished, but it was safe.\""
 }
 
-pub fn draw_served(edit frame: Frame, kitchen: Kitchen, best: Map<Night, Int>) {
+pub fn draw_served(
+  edit frame: Frame,
+  kitchen: Kitchen,
+  best: Map<Night, Int>,
+  book: RecordBook,
+  is_new_record: Bool,
+) {
   night = kitchen.night
   if night is :saturday {
     remark = "\"We've never all been able to eat out together.\""
@@ -52,11 +60,17 @@ pub fn draw_served(edit frame: Frame, kitchen: Kitchen, best: Map<Night, Int>) {
     layout.put_centered(edit frame, layout.message_row, praise, styles.good)
   }
 
+  record_rows.draw(edit frame, book, night, is_new_record)
   onward = if night.next() is some(next) { "on to {next.title}" } else { "start a new week" }
   layout.put_keys(edit frame, [("Enter", onward), ("R", "retry"), layout.night_keys, ("Q", "quit")])
 }
 
-pub fn draw_guest_left(edit frame: Frame, kitchen: Kitchen, best: Map<Night, Int>) {
+pub fn draw_guest_left(
+  edit frame: Frame,
+  kitchen: Kitchen,
+  best: Map<Night, Int>,
+  book: RecordBook,
+) {
   remark = "\"Never mind. I have crackers in the car.\""
   draw_table(edit frame, empty_place, "The guest has gone home hungry", styles.bad, remark)
   if kitchen.night is :saturday {
@@ -65,6 +79,7 @@ pub fn draw_guest_left(edit frame: Frame, kitchen: Kitchen, best: Map<Night, Int
     draw_week(edit frame, best)
   }
 
+  record_rows.draw(edit frame, book, kitchen.night)
   layout.put_keys(edit frame, [("Enter", "try again"), layout.night_keys, ("Q", "quit")])
 }
 

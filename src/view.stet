@@ -2,10 +2,10 @@
 import extra/term_ui as ui
 import extra/tui { Frame, Key }
 import ./app { App, Input }
+import ./briefing_page
 import ./cooking_page
 import ./help_page
 import ./layout
-import ./record_line
 import ./replay_page
 import ./result_page
 import ./room { ticks_per_second }
@@ -68,15 +68,12 @@ fn draw_page(app: App) -> Frame {
   match app.page {
     :welcome => help_page.draw(edit frame, enter_does: "start")
     :paused(_) => help_page.draw(edit frame, enter_does: "carry on")
-    :briefing => cooking_page.draw_briefing(edit frame, app.kitchen, record_line.top_row(app.book))
+    :briefing => briefing_page.draw(edit frame, app.kitchen, app.book)
     :cooking => cooking_page.draw(edit frame, app.kitchen)
     :replay(replay) => replay_page.draw(edit frame, replay, app.kitchen.room)
-    :served => result_page.draw_served(edit frame, app.kitchen, app.best_stars)
-    :guest_left => result_page.draw_guest_left(edit frame, app.kitchen, app.best_stars)
-  }
-
-  if app.page is :briefing | :served | :guest_left {
-    record_line.draw(edit frame, app.book, app.kitchen.night, is_new: app.has_new_record)
+    :served =>
+      result_page.draw_served(edit frame, app.kitchen, app.best_stars, app.book, app.has_new_record)
+    :guest_left => result_page.draw_guest_left(edit frame, app.kitchen, app.best_stars, app.book)
   }
 
   frame

@@ -1,5 +1,5 @@
-// The line that tells of a night's record, on its briefing and its result page. If records aren't
-// being kept, a second line says why.
+// The rows that tell of a night's record, on its briefing and its result page. There's one, or two
+// if records aren't being kept. They end at `layout.score_row`.
 import printf
 import unicode
 import extra/tui { Frame }
@@ -15,7 +15,7 @@ pub fn top_row(book: RecordBook) -> Int {
   if book.is_working() { layout.score_row } else { layout.score_row - 1 }
 }
 
-pub fn draw(edit frame: Frame, book: RecordBook, night: Night, is_new: Bool) {
+pub fn draw(edit frame: Frame, book: RecordBook, night: Night, is_new: Bool = false) {
   frame.put(1, top_row(book), "", styles.plain)
   match book.records.get(night) {
     some(record) if is_new => frame.append("New record: {describe(night, record)}!  ", styles.good)
@@ -31,7 +31,7 @@ pub fn draw(edit frame: Frame, book: RecordBook, night: Night, is_new: Bool) {
   if book.trouble is some(trouble) { warn(edit frame, trouble) }
 }
 
-// The warning ends the first line if there's room, which leaves the whole of the second to the
+// The warning ends the first row if there's room, which leaves the whole of the second to the
 // path.
 fn warn(edit frame: Frame, trouble: Trouble) {
   if columns_left(frame) >= warning.char_count() {

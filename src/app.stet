@@ -15,8 +15,13 @@ pub type Page =
   | cooking
   | paused(Replay?)
   | replay(Replay)
-  | served
+  | served(is_new_record: Bool)
   | guest_left
+
+// A briefing or a result page.
+fn Page.is_between_tries(self) -> Bool { self is :briefing | :served(_) | :guest_left }
+
+pub fn Page.is_during_try(self) -> Bool { self is :cooking | :paused(_) | :replay(_) }
 
 // `tries` counts the kitchens started for each night since the program began, through every week.
 pub type App {
@@ -24,13 +29,12 @@ pub type App {
   pub readonly kitchen: Kitchen,
   pub readonly best_stars: Map<Night, Int> = Map(),
   pub readonly book: RecordBook,
-  pub readonly has_new_record: Bool = false,
   pub readonly has_quit: Bool = false,
   seed: i128,
   tries: Map<Night, Int> = Map(),
 }
   // Whatever is pressed, the page that the player sees is true of the plate that they're holding.
-  claim if @page is :served {
+  claim if @page is :served(_) {
     @kitchen.warrants(:served) and @kitchen.orders_to_come.is_empty()
   }
   claim if @page is :replay(replay) | :paused(some(replay)) {
@@ -45,7 +49,7 @@ pub fn App.new(seed: i128, take book: RecordBook = RecordBook.new(none)) -> App 
 pub fn App.handle(edit self, input: Input) {
   // One stray key can't end the game in the middle of a night.
   claim if @has_quit and not old @has_quit {
-    input is :quit and (old @page) is :paused(_) | :welcome | :briefing | :served | :guest_left
+    input is :quit and (old @page) is :paused(_) | :welcome | :briefing | :served(_) | :guest_left
   }
 
   claim RecordBook.submit never called
@@ -73,9 +77,9 @@ pub fn App.handle(edit self, input: Input) {
       @kitchen.remake()
       @page = :cooking
     }
-    (:served, :confirm) => @move_on()
-    (:served, :retry) | (:guest_left, :confirm | :retry) => @begin(@kitchen.night)
-    (:briefing | :served | :guest_left, :choose(night)) => @begin(night)
+    (:served(_), :confirm) => @move_on()
+    (:served(_), :retry) | (:guest_left, :confirm | :retry) => @begin(@kitchen.night)
+    (_, :choose(night)) if @page.is_between_tries() => @begin(night)
     else => {}
   }
 }
@@ -87,7 +91,7 @@ pub fn App.tick(edit self) {
 
 // The dishes that were served in a night that hasn't got to its result page.
 pub fn App.unlisted_servings(self) -> [Serving] {
-  if @page is :served | :guest_left { [] } else { @kitchen.served_earlier }
+  if @page is :served(_) | :guest_left { [] } else { @kitchen.served_earlier }
 }
 
 fn App.conclude(edit self, outcome: Outcome) {
@@ -108,8 +112,8 @@ fn App.conclude(edit self, outcome: Outcome) {
         best = max(best, @kitchen.serving().stars)
       }
 
-      @has_new_record = @book.submit(@kitchen.night, orders.total(@kitchen.servings()))
-      @page = :served
+      is_new_record = @book.submit(@kitchen.night, orders.total(@kitchen.servings()))
+      @page = :served(is_new_record)
     }
     :guest_left => {
       @book.reload_and_save_held()
@@ -128,7 +132,6 @@ fn App.move_on(edit self) {
 fn App.begin(edit self, night: Night) {
   @kitchen = kitchen_for(@seed, night, (@tries.get(night) else 0) + 1)
   @book.reload_and_save_held()
-  @has_new_record = false
   @page = :briefing
 }
 

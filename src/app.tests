@@ -18,7 +18,7 @@ test "a week runs from Monday to Saturday, with stars for five nights, and then 
   for night in Night.all {
     expect game.app.page is :briefing and game.app.kitchen.night == night
     game.win_night()
-    expect game.app.page is :served and game.app.best_stars.size == min(Int(night) + 1, 5)
+    expect game.app.page is :served(_) and game.app.best_stars.size == min(Int(night) + 1, 5)
     game.handle(:confirm)
   }
 
@@ -112,7 +112,7 @@ test "the second week's Monday is the second try at Monday, which is seldom like
 // Starts from a briefing, and presses keys at random until the try is over, remakes and all.
 fn Game.wander(edit self, keys: Int) {
   var player = Wanderer.new(keys)
-  while @app.page is not (:served | :guest_left) {
+  while @app.page is not (:served(_) | :guest_left) {
     if @app.page is not :cooking { @handle(:confirm) }
     if player.choose(@app.kitchen) is some(command) { @handle(:play(command)) }
     @tick()
@@ -192,7 +192,7 @@ test "a seed keeps its touches, times and stars, on every night" {
   for night in Night.all {
     var game = before_first_try(7, night)
     game.win_night(if night is :saturday { :attentive } else { :anxious })
-    expect game.app.page is :served
+    expect game.app.page is :served(_)
     touches.push(fingerprint(game.app.kitchen.room.traces.log))
     earned.push(game.app.kitchen.servings().map(serving => (serving.seconds, serving.stars)))
   }

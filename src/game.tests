@@ -252,7 +252,7 @@ pub fn Game.follow_route(edit self, route: [Fixture], seconds: Int = 0) {
 // Has a bot serve the order in hand. With `seconds`, it dawdles at the door to take just that long.
 pub fn Game.serve_order(edit self, bot: Bot = :attentive, seconds: Int? = none) {
   @let_bot_play(bot, seconds else 0)
-  expect @app.page is :cooking | :served
+  expect @app.page is :cooking | :served(_)
   if seconds is some(wanted) { expect @shows("served clean") and @shows(" {wanted}s  ★") }
 }
 

@@ -218,7 +218,7 @@ test "nothing is printed on quitting a weeknight, a result page or the briefing 
     if is_won { game.serve_order() } else { game.let_guest_leave() }
   }
 
-  expect (game.app.page is :served) == is_won and game.run_main(keys) == (0, "")
+  expect (game.app.page is :served(_)) == is_won and game.run_main(keys) == (0, "")
 }
 
 test "quitting a Saturday sets no record" {

@@ -29,8 +29,7 @@ pub fn show(edit app: App) {
     }
 
     // The beat starts afresh with each try, so the same key at the same moment gets the same tick.
-    is_under_way = app.page is :cooking | :paused(_) | :replay(_)
-    if is_under_way and ui.every("tick", 1s / ticks_per_second) { app.tick() }
+    if app.page.is_during_try() and ui.every("tick", 1s / ticks_per_second) { app.tick() }
 
     ui.canvas((edit frame) => {
       layout.fill(edit frame)
@@ -71,8 +70,8 @@ fn draw_page(app: App) -> Frame {
     :briefing => briefing_page.draw(edit frame, app.kitchen, app.book)
     :cooking => cooking_page.draw(edit frame, app.kitchen)
     :replay(replay) => replay_page.draw(edit frame, replay, app.kitchen.room)
-    :served =>
-      result_page.draw_served(edit frame, app.kitchen, app.best_stars, app.book, app.has_new_record)
+    :served(is_new_record) =>
+      result_page.draw_served(edit frame, app.kitchen, app.best_stars, app.book, is_new_record)
     :guest_left => result_page.draw_guest_left(edit frame, app.kitchen, app.best_stars, app.book)
   }
 

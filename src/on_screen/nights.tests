@@ -44,7 +44,7 @@ test "Friday alone isn't a whole week, and leads on to Saturday" {
 
 test "a digit chooses a night on a briefing or a result page, and does nothing elsewhere" {
   for original in games_on_every_page() {
-    can_choose = original.app.page is :briefing | :served | :guest_left
+    can_choose = original.app.page is :briefing | :served(_) | :guest_left
     for digit in 0..=9 {
       var game = copy original
       expect game.shows("1-6 choose a night") == can_choose

@@ -9,7 +9,7 @@ import terminal
 import extra/term_ui as ui
 import ./app { App }
 import ./record_book { RecordBook }
-import ./result_page
+import ./tally
 import ./view
 
 // Carry an allergy order through a kitchen full of sesame.
@@ -54,10 +54,7 @@ fn main() -> u8 {
 
   match ending {
     :quit => {
-      for i, serving in app.unlisted_servings() {
-        Console.print(result_page.dish_line(i + 1, serving).trim_end())
-      }
-
+      for line in tally.dish_lines(app.unlisted_servings()) { Console.print(line) }
       0
     }
     :interrupted => 130  // as a shell reports Ctrl-C

@@ -7,6 +7,7 @@ import ./orders { Serving, max_stars }
 import ./record_book { RecordBook }
 import ./record_rows
 import ./styles
+import ./tally
 import ./words
 
 const full_plate: [Str; 5] = [
@@ -28,6 +29,7 @@ const empty_place: [Str; 5] = [
 const picture_row = 2
 const week_row = 13
 const servings_row = 12
+const servings_columns = 58
 
 table review(stars: Int) -> Str {
   3    => "\"Served with everyone else, and I didn't have to worry once.\""
@@ -102,21 +104,8 @@ fn draw_week(edit frame: Frame, best: Map<Night, Int>) {
 }
 
 fn draw_servings(edit frame: Frame, servings: [Serving]) {
-  for row, serving in servings {
-    layout.put_centered(edit frame, servings_row + row, dish_line(row + 1, serving), styles.plain)
+  for row, line in tally.dish_lines(servings) + [tally.total_line(servings)] {
+    style = if row < servings.size { styles.plain } else { styles.heading }
+    layout.put_centered(edit frame, servings_row + row, line.pad_end(servings_columns), style)
   }
-
-  total = orders.total(servings)
-  last_line = serving_line("   Total", total.seconds, total.stars.with_noun("star", "stars"))
-  layout.put_centered(edit frame, servings_row + servings.size, last_line, styles.heading)
-}
-
-// A dish's row in Saturday's list, padded to the width of the others.
-pub fn dish_line(number: Int, serving: Serving) -> Text {
-  title = "{number}  {serving.dish.title}"
-  serving_line(title, serving.seconds, words.stars(serving.stars), words.washing(serving.washes))
-}
-
-fn serving_line(title: Str, seconds: Int, stars: Str, washing: Str = "") -> Text {
-  title.pad_end(19) + "{seconds}s  ".pad_start(6) + stars.pad_end(8) + washing.pad_end(25)
 }

@@ -107,7 +107,7 @@ fn App.conclude(edit self, outcome: Outcome) {
   match outcome {
     :served if not @kitchen.orders_to_come.is_empty() => @kitchen.take_next_order()
     :served => {
-      if weeknights.has(@kitchen.night) {
+      if not @kitchen.night.is_family_night() {
         edit best = @best_stars.get_or_insert(@kitchen.night, 0)
         best = max(best, @kitchen.serving().stars)
       }
@@ -139,7 +139,7 @@ fn App.begin(edit self, night: Night) {
 // depend on what was played before it. The weeknights share the streams from 0 up, so Saturday
 // has those below.
 fn kitchen_for(seed: i128, night: Night, try_number: Int) -> Kitchen {
-  stream = if night is :saturday {
+  stream = if night.is_family_night() {
     -try_number
   } else {
     (try_number - 1) * weeknights.size + Int(night)

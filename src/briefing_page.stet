@@ -23,7 +23,7 @@ pub fn draw(edit frame: Frame, kitchen: Kitchen, book: RecordBook) {
 }
 
 fn terms(kitchen: Kitchen) -> Text {
-  if kitchen.night is :saturday {
+  if kitchen.night.is_family_night() {
     pars = family_menu.map(order => "{order.dish.name} {order.par}s").join(", ")
     return "Each will wait {family_patience}s. Every star: {pars}."
   }

@@ -22,6 +22,9 @@ pub const weeknights: Map<Night, Order> = Map.of_pairs([
   (:friday, Order { dish: :banquet, par: 44, patience: 90 }),
 ])
 
+// What sets Saturday apart: the family gives several orders, which are outside the week's stars.
+pub fn Night.is_family_night(self) -> Bool { not weeknights.has(self) }
+
 pub const family_patience = 90
 
 // On Saturday the family orders each of these twice.
@@ -34,7 +37,7 @@ pub const family_menu: List<Order> = [
 
 // The night's orders, as they'll come in. No dish comes twice running.
 pub fn Night.orders(self, edit rng: Rng) -> List<Order> {
-  if weeknights.get(self) is some(order) { return [order] }
+  if not @is_family_night() { return [weeknights[self]] }
 
   var sequence = family_menu + family_menu
   loop {

@@ -59,5 +59,9 @@ fn explain(trouble: Trouble, columns: Int) -> Text {
 }
 
 fn describe(night: Night, record: Score) -> Text {
-  if night is :saturday { "{record.stars} stars in {record.seconds}s" } else { "{record.seconds}s" }
+  if night.is_family_night() {
+    "{record.stars} stars in {record.seconds}s"
+  } else {
+    "{record.seconds}s"
+  }
 }

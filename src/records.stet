@@ -18,7 +18,7 @@ pub fn Records.is_empty(self) -> Bool { @best.is_empty() }
 
 pub fn Records.is_beaten_by(self, night: Night, score: Score) -> Bool {
   record = @get(night) else return true
-  if night is :saturday and score.stars != record.stars { return score.stars > record.stars }
+  if night.is_family_night() and score.stars != record.stars { return score.stars > record.stars }
   score.seconds < record.seconds
 }
 

@@ -45,7 +45,7 @@ pub fn draw_served(
   is_new_record: Bool,
 ) {
   night = kitchen.night
-  if night is :saturday {
+  if night.is_family_night() {
     remark = "\"We've never all been able to eat out together.\""
     draw_table(edit frame, full_plate, "The whole family, served clean", styles.good, remark)
     draw_servings(edit frame, kitchen.servings())
@@ -75,7 +75,7 @@ pub fn draw_guest_left(
 ) {
   remark = "\"Never mind. I have crackers in the car.\""
   draw_table(edit frame, empty_place, "The guest has gone home hungry", styles.bad, remark)
-  if kitchen.night is :saturday {
+  if kitchen.night.is_family_night() {
     draw_servings(edit frame, kitchen.served_earlier)
   } else {
     draw_week(edit frame, best)

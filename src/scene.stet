@@ -135,6 +135,6 @@ fn Scene.appearance(self, thing: Thing, picture: Str, usual: Style) -> (Text, St
   }
 }
 
-pub fn centered(text: Str, width: Int) -> Text {
+fn centered(text: Str, width: Int) -> Text {
   text.pad_start((width + text.char_count()) / 2).pad_end(width)
 }

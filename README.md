@@ -1,31 +1,100 @@
 # One Clean Plate
 
-One guest can't have sesame, and everyone else has ordered it. Carry that guest's dish through a
-busy kitchen, while the other cooks spread traces from hand to handle to towel. A new trace glows for
-a moment, and after that you have to remember it. The head chef stops a spoiled plate at the door,
-replays the touches that reached it, and has you start again. There are five weeknights, each
+One Clean Plate is a terminal game of memory, about how an allergen gets around a kitchen. One guest
+can't have sesame, and everyone else has ordered it. You cook that guest's dish while the other
+cooks spread traces from hand to handle to towel. A new trace glows for a moment, and after that you
+have to remember it, because washing everything takes too long. There are five weeknights, each
 busier than the last, and then a long Saturday. Quick service earns stars, and sets records.
 
-    stet build
-    tmp/main             # needs a UTF-8 terminal of at least 80 by 24
-    tmp/main --seed 7    # the same habits for the same try at the same night, and no new records
+## Your first night
+You need the Stet toolchain, and a UTF-8 terminal of at least 80 by 24.
 
+    stet build
+    tmp/main --seed 1
+
+A seed gives the cooks the same habits for the same try at the same night, so a run with one sets no
+records. Leave it out once you know your way around.
+
+Press Enter to see Monday's briefing, and again to start. After four seconds, you'll see this:
+
+```text
+ ONE CLEAN PLATE  Monday
+░░░[▌ ·  ]░∴∴∴∴∴∴∴░ ╰──╯━━░[░░░░░]░ ▒▒▒▒▒ ░╰~~~~~╯░░░░   NO SESAME!
+░░░fridge ░ board ░  pan  ░ oven  ░ towel ░ sink  ░░░░   Garden salad
+░            Ana                                     ░   ▸ Fetch from a fridge
+░            ╭ ╮                                     ░     Chop on a board
+░                                                    ░     Dress with the tongs
+░                                                    ░     Show the chef
+░                                                    ░
+░                                                    ░
+░    ░░ ╰╯──╮ ░░░    ░░ (∴∴∴) ░░░    ░░ >═══o ░░░    ░
+░    ░░ ladle ░░░    ░░SESAME ░░░    ░░ tongs ░░░    ░
+░                                                    ░
+░                                                    ░
+░                                                    ░  Just now
+░                                                    ░  ∴ top board
+░                    You                             ░
+░                    ╰●╯                             ░
+░░░╰~~~~~╯░ ▒▒▒▒▒ ░║(o_o)║░ ╰──╯━━░ ▄▄▄▄o ░[▌ ·  ]░░░░
+░░░ sink  ░ towel ░ chef  ░  pan  ░ board ░fridge ░░░░
+
+ The order comes in 6s. Watch the cooks!
+ Space: show the chef
+
+ Arrows/WASD walk   Space use   E scrub   P pause and help
+```
+
+| Mark | What it means |
+|-|-|
+| `╰●╯` | These are your hands, with the guest's plate between them. |
+| `╰ ╯` or `╭ ╮` | These are a cook's hands. |
+| `(∴∴∴)` | This is the sesame jar, where every trace begins. |
+| `∴` | Sesame has just got onto this thing. The glow fades in 2.5 seconds, but the sesame stays. |
+| `°` | This thing has just been washed. |
+| `▸` | This is the next step on the ticket. Once the order is in, it marks where to go, too. |
+| `✓` | This step is done. |
+| `░` | This is a wall or a counter. |
+
+Ana has been in the jar, and has just left sesame on the top board, so you'll use the bottom one.
+
+1. Tap D six times to reach the bottom fridge. When the order comes in, press Space.
+2. When that step is ticked off, tap A twice to reach the bottom board, and press Space.
+3. When that's done, tap D once and W twice to stand below the tongs, and press Space.
+4. When that's done, tap S twice and A five times to get back to the chef, and press Space.
+
+The salad is served clean, and earns three stars if the guest waited no more than 15 seconds.
+
+## How to play
 | Key | What it does |
 |-|-|
-| Arrows or WASD | Walk. In a replay, step through the touches |
-| Space | Use what's just above or below you: cook, wash your hands, dry them, or show the chef |
-| E | Scrub a station or a towel |
-| Enter | Go on to the next page |
-| P, Esc or ? | Pause the kitchen or a replay, and show how to play |
-| R | Play a night again, once it's over |
-| 1 to 6 | On a briefing or a result page, go to that night |
-| Q | Quit. In the middle of a night, press it twice |
+| Arrows or WASD | Walk. In a replay, step through the touches. |
+| Space | Use what's just above or below you: cook, wash your hands, dry them, or show the chef. |
+| E | Scrub a station or a towel. |
+| Enter | Go on to the next page. |
+| P, Esc or ? | Pause the kitchen or a replay, and show how to play. |
+| R | Play a night again, once it's over. |
+| 1 to 6 | On a briefing or a result page, go to that night. |
+| Q | Quit. In the middle of a night, press it twice. |
 
-A few keys can wait their turn while you're busy. A tap can't be told from a held key, so a key
-that's the same as the last one still waiting is dropped.
+**Cooking.** The kitchen runs in real time. The first order comes in after 10 seconds, and until
+then you can walk and wash, but not cook. Follow the ticket from the top, at 1.5 seconds a step. If
+the station or your hands have sesame on them, the plate is spoiled. The chef stops it at the door,
+replays the touches that reached it, and has you start the dish again for the waiting guest.
 
-People who share a tile are drawn on one row, so a crowd can hide a fixture for a moment. The
-"Just now" list then tells of its glow.
+**Washing.** Washing your hands at a sink takes 2 seconds, and scrubbing takes 4. Wet hands can't
+cook. They dry by themselves in 5 seconds, or in half a second on a towel, which may have sesame on
+it. It's often quicker to walk to the other fridge, board or pan.
+
+**Stars.** The briefing gives the time for three stars. Up to 10 seconds more earns two, and
+anything slower earns one. If the guest's patience runs out, you play the night again.
+
+**Nights.** All six are open from the start. Looking at a briefing uses up no try, and keeps the
+week's stars, which are Monday's to Friday's. Enter leads from Friday to Saturday, and from Saturday
+to a new week.
+
+Up to three keys can wait their turn while you're busy. A tap can't be told from a held key, so a
+key that's the same as the last one still waiting is dropped. People who share a tile are drawn on
+one row, so a crowd can hide a station for a moment. The "Just now" list still tells of its glow.
 
 ## Saturday
 The guest brings the family, and none of them can have sesame. They order Monday's to Thursday's
@@ -53,11 +122,6 @@ result page would list them. That sets no record.
 It's only advice. It costs no stars and no time, plays no part in the records, and isn't saved. A
 run with `--seed` gets it too.
 
-## Choosing a night
-All six nights are open from the start, by the keys 1 to 6. Looking at a briefing uses up no try,
-and keeps the week's stars, which are Monday's to Friday's. Enter leads from Friday to Saturday, and
-from Saturday to a new week.
-
 ## Records
 A weeknight's record is its fewest seconds. Saturday's is its most stars, and among equals the
 fewest total seconds. A night's briefing and result page show it. A tie, a lost night and a run with
@@ -82,110 +146,46 @@ then, and is otherwise dropped. A run with `--seed` holds nothing. **What's stil
 ends is lost,** so mend the records before you quit.
 
 ## What's proved
-The game keeps a log of every touch and wash, and the proofs work outward from it.
+`stet prove` proves these for every way that a night can go.
 
-**The log** (src/traces.stet, src/chef.stet)
-- A thing has sesame on it exactly when it has touched something that had some, and hasn't been
-  washed since. The jar always has some.
-- The chef rejects every plate that has sesame on it, and never a clean one. A clean plate that's
-  fully cooked is accepted.
-- Every rejection comes with an unbroken list of touches from the jar to the plate. They're all in
-  the log, they're in time order, and nothing was washed between getting the trace and passing it
-  on. No such list exists for a plate that's served.
+- **Sesame only spreads by touch,** between things that are in the same place, and it stays until
+  that very thing is washed. Each step and chore makes just the touches and washes that it should.
+- **A dish is only served if it's clean and fully cooked.** The chef rejects every spoiled plate,
+  and never a clean one. The guest only leaves once their patience has run out.
+- **Every rejection has a true explanation:** an unbroken list of touches, in time order, from the
+  jar to the plate. The plate stays spoiled until you start again, which cleans nothing else.
+- **A faded trace doesn't show while you cook.** A new one counts as glowing for a fixed time,
+  unless it's washed sooner. That the glow is drawn is only tested.
+- **You can't keep a cook waiting for the jar.** That they make the right move is only tested.
+- **Each of Saturday's orders gets its own clock,** in the kitchen as the last one left it, and a
+  served dish keeps its time and stars.
+- **Each wash of yours counts once, for one dish,** and is needless exactly if the thing was clean.
+- **A score replaces a record exactly when it's better,** and only a night that was served in full
+  is considered. It's only called a new record after a save has succeeded.
+- **A score that's considered isn't thrown away.** Unless the run sets no records, the score is
+  saved or held, or there's one as good already. A held one is only dropped for one that's as good.
+- **Looking at the records writes nothing,** unless a result is held. A run that sets no records
+  holds nothing and writes nothing.
 
-**What goes into the log** (src/room.stet)
-- A step, the start of a chore and the end of one each log just the touches and washes that they
-  should, with none left out. So anyone's hands touch the towel that dries them, anyone who steps
-  onto another's tile brushes hands with them, and washing your hands washes nothing else.
-- Nothing that anyone does puts sesame on a thing, unless a dirty thing is on the same tile, or one
-  is a fixture and the other is right in front of it.
-- Nothing that anyone does takes a trace away, except finishing the washing of that very thing. The
-  one exception is the plate, which is washed when an order is remade.
-
-**The jar** (src/cooks.stet)
-- Wherever you stand, a cook who wants the jar doesn't wait for you. Unless they're busy or another
-  cook is at the jar, they try a step or start a chore. That it's the right one is only tested.
-
-**The end of a try** (src/kitchen.stet, src/app.stet)
-- A spoiled plate stays spoiled until the dish is started again from its first step. Only a spoiled
-  plate is remade, and that leaves every other trace where it is.
-- Whatever is pressed, the game shows a dish as served only if it's clean and every step on the
-  ticket is ticked off. It starts a replay only for a spoiled plate, with an unbroken list of
-  touches for it. The guest leaves only when their patience has run out.
-- Saturday moves on from an order only if it's clean and fully cooked. Until then its clock isn't
-  reset, and afterward its time and stars don't change. The next one begins at its first step and
-  first take, with its own clock, and with the traces, the people and your wet hands as they were.
-- Asking to quit can end the game only from a pause or between tries. That nothing else in play ends
-  it, apart from Ctrl-C, is only tested.
-
-**What you can see** (src/glow.stet, src/cooking_page.stet)
-- Every thing, the plate included, counts as glowing for a fixed time from the touch that dirtied
-  it, unless it's washed sooner. The only other glow is the suds after a wash, needed or not.
-- The cooking page doesn't show a faded trace. Two kitchens with the same glows are drawn exactly
-  alike, if all that differs is their logs and how many washes were needless.
-
-**Needless washes** (src/room.stet, src/kitchen.stet)
-- The night's count goes up by one when you finish washing your hands or scrubbing, and for nothing
-  else. That wash is needless exactly if the thing had no sesame on it just before.
-- The counts of the dishes served and the one in hand add up to the night's. On Saturday, each later
-  dish starts from none, and an earlier one's count never changes. That the result page shows those
-  counts is only tested.
-
-**Records** (src/records.stet, src/record_book.stet, src/app.stet)
-- A score replaces a night's record exactly when it's better, and leaves the other nights' alone.
-  That's about the records once they've been read. Reading and saving them is only tested.
-- No key puts up a new result, and the end of an order can put one up only if it was served and was
-  the night's last. That a better night does put one up, with the score on its page, is only tested.
-- A result that's put up is saved or held, unless a record or a held result is as good already, or
-  the run may only read the records. It's called a new record only after a save has succeeded.
-- A held result is only let go for a better held one, or once records that are as good have been
-  read or saved. Looking up the records never adds a held result or changes one, and the book always
-  has a warning while anything is held. That each page and Q do try again is only tested.
-- With nothing held, looking up the records writes nothing. A run that may only read them holds
-  nothing and writes nothing. That `--seed` makes such a run is only tested.
-
-The proofs about traces, clocks and washes are about one kitchen. It's only tested that a try starts
-in a clean one with no washes counted, and keeps that kitchen through every pause, remake and order.
-
-The proofs take the floor plan, the recipes, the times and what counts as "in front of" as the code
-gives them. They don't say that the clock runs, and they don't rule out a panic.
+The proofs take the floor plan, the recipes, the times and what's within reach as the code gives
+them. They don't say that the clock runs, and they don't rule out a crash.
 
 ## What's only tested
-- That each key leads to the right action, and each fixture to the right chore, so that hands are
-  washed only at a sink and Space at the door reaches the chef. Over random nights, an onlooker with
-  its own rules of contact and its own times has to arrive at the same log (src/audit.tests).
-- That a step is ticked off only by cooking at the right station, and that the chef's verdict does
-  bring up its page.
-- That a cook who wants the jar makes the very move that they'd make without you, that cooks queue
-  for one another, and that you have right of way at every other fixture.
-- That the glows reach the screen, for 2.5 seconds and with the newest last in the list. Over random
-  nights, someone who reads only the screen has to know just what's dirty.
-- That the cooks, the chores and the refusals are the same in a clean kitchen as in a dirty one.
-- That a message about why Space or E was refused is true for as long as it's shown.
-- That the replay draws every touch in the chef's list, with everyone where they stood at the time,
-  and with no other trace showing.
-- That with one seed, a try at a night goes the same way whatever came before it, and that nothing
-  you do changes which fixtures a cook chooses.
-- That a saved record survives a kill, a power cut, a failing disk and other games that save at the
-  same moment, and that a file that isn't understood is left as it is.
-- That over random runs of nights, damaged files and failing disks, the best that was played ends up
-  saved, and that the first look finds whatever is in the way of a save on a sound disk, apart from
-  a link to nothing above the folder.
-- That each warning gives the right path and reason, and fits 80 by 24 beside everything else.
-- That quitting a Saturday prints its result page's rows, and that no other ending prints any.
-- Saturday's sequence of dishes and its totals, choosing a night, and that a seed's weeknights are
-  what they were before there was a Saturday.
-- That each served dish's count of washes is on the result page, and that counting changes no
-  touch, time, star or record. The onlooker also keeps a count of its own, which has to agree.
-- That the game is fair. A bot that remembers everything serves every dish in time, a careless one
-  is often caught, and one that scrubs everything never gets three stars.
-- The clock, the cooks' routines, the stars, keys that are pressed early, the pause, a terminal
-  that's too small and the other pages.
+`stet test --scripts` tries these on examples, and many of them on random play too.
 
-## What's checked in other ways
-- The limits in package.stet let only the room log a touch or a wash, and only the chef and the
-  glows ask for a thing's trail. In the game, only the record book uses files, and only in its own
-  folder. The compiler and the runtime enforce them.
-- As the game runs, it checks that someone who starts a step or a chore isn't busy, that chores are
-  done at a fixture, that the jar isn't washed, and that a replay has a touch to show. It panics if
-  one of those fails.
+- Each key does the right thing at each station, and the chef's verdict brings up its page.
+- The screen shows the right glows, replays, messages, counts and warnings, and quitting a Saturday
+  prints the right lines. Apart from the chef, nobody acts differently in a dirty kitchen.
+- A try starts in a clean kitchen with no washes counted, and keeps that kitchen through every
+  pause, remake and order. The proofs about traces, clocks and washes are about that one kitchen.
+- The clock, the cooks' routines, the stars and Saturday's menu follow their rules, and a seed
+  repeats its tries.
+- A night that you win is considered for a record with the score on its page, unless you gave
+  `--seed`. Each briefing, each result page and Q try again to save what's held.
+- Records are read and saved correctly, and survive a kill, a power cut, a failing disk and other
+  games that save at the same moment. A file that isn't understood is left alone.
+- The game is fair. A bot that remembers everything serves every dish in time, a careless one is
+  often caught, and one that scrubs everything never gets three stars.
+
+The compiler and the runtime also keep the game from using any file outside its records' folder. A
+few rules, such as that nobody washes the jar, are checked as it runs, and it panics if one fails.

@@ -67,7 +67,7 @@ SPEC.md and README.md give the rest.
   week only if all five nights were served in it.
 
 ### Saturday
-- No dish comes twice running.
+- Friday's cooks work at Friday's pace. No dish comes twice running.
 - Each later order starts at its first take, on a fresh plate, which shows no suds. Nothing else
   changes, and keys that are waiting still count.
 - A served dish's time and stars are shown for 4 seconds, on a row that no other message uses.

@@ -160,12 +160,15 @@ ends is lost,** so mend the records before you quit.
 - **Each of Saturday's orders gets its own clock,** in the kitchen as the last one left it, and a
   served dish keeps its time and stars.
 - **Each wash of yours counts once, for one dish,** and is needless exactly if the thing was clean.
-- **A score replaces a record exactly when it's better,** and only a night that was served in full
-  is considered. It's only called a new record after a save has succeeded.
+- **A score replaces a record exactly when it's better,** going by the records that were read. When
+  an order ends, the night's score is considered only if that order was the last, and was served.
+  It's only called a new record after a save has succeeded.
 - **A score that's considered isn't thrown away.** Unless the run sets no records, the score is
   saved or held, or there's one as good already. A held one is only dropped for one that's as good.
 - **Looking at the records writes nothing,** unless a result is held. A run that sets no records
   holds nothing and writes nothing.
+- **Asking to quit only ends the game from a pause or outside a night.** That nothing else in play
+  ends it, apart from Ctrl-C, is only tested.
 
 The proofs take the floor plan, the recipes, the times and what's within reach as the code gives
 them. They don't say that the clock runs, and they don't rule out a crash.
@@ -173,7 +176,8 @@ them. They don't say that the clock runs, and they don't rule out a crash.
 ## What's only tested
 `stet test --scripts` tries these on examples, and many of them on random play too.
 
-- Each key does the right thing at each station, and the chef's verdict brings up its page.
+- Each key does the right thing, a step is only ticked off by cooking at its station, and the chef's
+  verdict brings up its page.
 - The screen shows the right glows, replays, messages, counts and warnings, and quitting a Saturday
   prints the right lines. Apart from the chef, nobody acts differently in a dirty kitchen.
 - A try starts in a clean kitchen with no washes counted, and keeps that kitchen through every
